@@ -1,0 +1,101 @@
+// Geometry of a line that's given by closely spaced points. Every line has at least two.
+import vectors { Vec2, vec2 }
+
+pub type Point = Vec2<F64>
+
+// The angle from one direction to another, counterclockwise, in radians.
+pub fn angle_between(from: Point, to: Point) -> F64 { from.cross(to).atan2(from.dot(to)) }
+
+pub fn direction(angle: F64) -> Point { vec2(angle.cos(), angle.sin()) }
+
+// Scales to a length of 1. A zero vector gives NaNs, which no check on a shape accepts.
+pub fn unit(vector: Point) -> Point { vector.scale(1.0 / vector.length()) }
+
+// The distance along the line to each of its points.
+pub fn distances(line: [Point]) -> List<F64> {
+  var along: List<F64> = [0.0]
+  for i in 1..line.size { along.push(along[i - 1] + (line[i] - line[i - 1]).length()) }
+  along
+}
+
+pub fn length(line: [Point]) -> F64 { distances(line)[line.size - 1] }
+
+// The angle that the line turns through at a point between its ends. Left is positive.
+pub fn turn(line: [Point], at: Int) -> F64 {
+  angle_between(line[at] - line[at - 1], line[at + 1] - line[at])
+}
+
+// One over the radius at a point between the line's ends, with the sign of `turn`.
+pub fn curvature(line: [Point], at: Int) -> F64 {
+  reach = (line[at] - line[at - 1]).length() + (line[at + 1] - line[at]).length()
+  2.0 * turn(line, at) / reach
+}
+
+// The unit vector that's square to the line at a point, on its left.
+pub fn normal(line: [Point], at: Int) -> Point {
+  if line.size == 2 { return unit(line[1] - line[0]).perpendicular() }
+
+  // The tangent of the circle through three neighboring points.
+  middle = at.clamp(1, line.size - 2)
+  before = line[middle] - line[middle - 1]
+  after = line[middle + 1] - line[middle]
+  tangent = unit(before.scale(after.length_squared()) + after.scale(before.length_squared()))
+  if at == middle { return tangent.perpendicular() }
+
+  // A circle meets a chord at the same angle at both of its ends.
+  chord = unit(if at < middle { before } else { after })
+  (chord.scale(2.0 * chord.dot(tangent)) - tangent).perpendicular()
+}
+
+// The parallel line at a distance to the left.
+pub fn offset(line: [Point], distance: F64) -> List<Point> {
+  List.filled_by(line.size, at => line[at] + normal(line, at).scale(distance))
+}
+
+// Returns `steps + 1` evenly spaced points, over the distance `span` from the line's start. Where
+// the line is too short, its last piece is extended.
+pub fn resample(line: [Point], span: F64, steps: Int) -> List<Point> {
+  along = distances(line)
+  var points = List<Point>(), piece = 1
+  for step in 0..=steps {
+    distance = span * F64(step) / F64(steps)
+    while piece < line.size - 1 and along[piece] < distance { piece += 1 }
+    share = (distance - along[piece - 1]) / (along[piece] - along[piece - 1])
+    points.push(line[piece - 1].mix(line[piece], share))
+  }
+
+  points
+}
+
+// Multiplies every bend by `factor`, and keeps every length and the first piece.
+pub fn scale_bends(line: [Point], factor: F64) -> List<Point> {
+  var points = copy line[..2], swing = 0.0
+  for at in 1..line.size - 1 {
+    swing += (factor - 1.0) * turn(line, at)
+    points.push(points[at] + (line[at + 1] - line[at]).rotate(direction(swing)))
+  }
+
+  points
+}
+
+fn centroid(points: [Point]) -> Point {
+  var total = vec2(0.0, 0.0)
+  for point in points { total += point }
+  total.scale(1.0 / F64(points.size))
+}
+
+// Slides and turns `line` to lie on `target` as well as it can, by least squares.
+pub fn laid_on(line: [Point], target: [Point]) -> List<Point> {
+  require line.size == target.size
+
+  from = centroid(line)
+  to = centroid(target)
+  var cosine = 0.0, sine = 0.0
+  for at, point in line {
+    cosine += (point - from).dot(target[at] - to)
+    sine += (point - from).cross(target[at] - to)
+  }
+
+  rotation = direction(sine.atan2(cosine))
+  line.map(point => to + (point - from).rotate(rotation))
+}

@@ -1,0 +1,34 @@
+import math { pi }
+import ./helpers { arc, is_within_percent }
+
+test "an arc has its length, curvature and normals" {
+  line = arc(10.0, 180.0, 100)
+  expect is_within_percent(length(line), 10.0 * pi, 0.01)
+  expect is_within_percent(curvature(line, 40), -0.1, 0.01)
+  expect offset(line, 2.0).all(point => point.length().is_near(12.0, 1e-9))
+}
+
+test "a normal is right where the points are uneven" {
+  circle = arc(10.0, 90.0, 9)
+  line = [circle[0], circle[1], circle[9]]
+  at = each(0..3)
+  expect (normal(line, at) - unit(line[at])).length() < 1e-12
+}
+
+test "resampling spaces points evenly, and runs on past the end" {
+  line = [vec2(0.0, 0.0), vec2(3.0, 0.0), vec2(3.0, 1.0)]
+  expect resample(line, 6.0, 3) == [vec2(0.0, 0.0), vec2(2.0, 0.0), vec2(3.0, 1.0), vec2(3.0, 3.0)]
+}
+
+test "halving the bends of a full circle opens it to a half circle of twice the radius" {
+  opened = scale_bends(arc(10.0, 360.0, 200), 0.5)
+  expect is_within_percent((opened[200] - opened[0]).length(), 40.0, 0.01)
+  expect is_within_percent(length(opened), 20.0 * pi, 0.01)
+}
+
+test "a line that was moved is laid back where it was" (degrees: i16, x: i8, y: i8) {
+  line = arc(10.0, 120.0, 12)
+  moved =
+    line.map(point => point.rotate(direction(F64(degrees).to_radians())) + vec2(F64(x), F64(y)))
+  for at, point in laid_on(moved, line) { expect (point - line[at]).length() < 1e-9 }
+}
