@@ -26,7 +26,11 @@ pub fn Matrix.add(edit self, row: Int, column: Int, amount: F64) {
 // Cuts an unknown loose from the others, so that it equals its own right side.
 pub fn Matrix.hold(edit self, unknown: Size) {
   for other in max(unknown - @reach, 0)..min(unknown + @reach + 1, @size) {
-    @entries[@slot(max(unknown, other), min(unknown, other))] = if other == unknown { 1.0 } else { 0.0 }
+    @entries[@slot(max(unknown, other), min(unknown, other))] = if other == unknown {
+      1.0
+    } else {
+      0.0
+    }
   }
 }
 
