@@ -1,0 +1,43 @@
+// How the stock behaves, as one solid strip or as a stack of equal layers that's glued on the form.
+import ./inches { Distance }
+import ./job { Stock }
+
+// One layer is the solid strip.
+pub type Layers = Int where 1 <= it <= 1_000_000_000_000
+
+// A rough figure for oak that's hot from the steam box, about a quarter of green white oak's.
+pub const assumed_modulus = 300_000
+
+// The solid strip is always allowed, even if it's thinner than any layer that the shop would cut.
+pub fn most_layers(stock: Stock) -> Layers {
+  claim result == 1 or result * stock.thinnest_layer <= stock.thickness
+  claim (result + 1) * stock.thinnest_layer > stock.thickness
+
+  max(stock.thickness / stock.thinnest_layer, 1)
+}
+
+// Whether the innermost layer survives this inside radius. A bend's strain goes by thickness over
+// radius, so a layer that's a third as thick bends to a third of the radius.
+pub fn survives(stock: Stock, layers: Layers, radius: Distance) -> Bool {
+  claim result == (radius * layers >= stock.tightest_radius)
+
+  radius >= stock.tightest_radius.ceil_div(layers)
+}
+
+// The share of its curvature on the form that the rib keeps when the clamps come off.
+//
+// Each layer would open as the test piece did. But the glue makes them act as one beam, which is
+// `layers` squared times as stiff as the loose stack, so the rib opens that many times less.
+pub fn kept_share(stock: Stock, layers: Layers) -> F64 {
+  to_centerline = inches.to_float(stock.thickness) / 2.0
+  bent = inches.to_float(stock.test_piece.bent) + to_centerline
+  relaxed = inches.to_float(stock.test_piece.relaxed) + to_centerline
+  1.0 - (1.0 - bent / relaxed) / (F64(layers) * F64(layers))
+}
+
+// The bending stiffness (EI) in lb in², while the layers can still slide on each other.
+pub fn stiffness(stock: Stock, layers: Layers) -> F64 {
+  layer = inches.to_float(stock.thickness) / F64(layers)
+  modulus = F64(stock.modulus else assumed_modulus)
+  F64(layers) * modulus * inches.to_float(stock.width) * layer.powi(3) / 12.0
+}

@@ -1,0 +1,36 @@
+import ./job { TestPiece }
+
+// The test piece's centerline went from a radius of 12 to 16.
+fn oak(thickness: inches.Length = 1_000_000) -> Stock {
+  Stock {
+    width: 2_000_000,
+    thickness,
+    tightest_radius: 10_000_000,
+    thinnest_layer: 100_000,
+    test_piece: TestPiece { bent: 11_500_000, relaxed: 15_500_000 },
+  }
+}
+
+test "layers are counted exactly" {
+  expect most_layers(oak(300_000)) == 3
+  expect most_layers(oak(299_999)) == 2
+  expect most_layers(oak(50_000)) == 1
+}
+
+test "a bend right at the limit is allowed" {
+  expect survives(oak(), 1, 10_000_000) and not survives(oak(), 1, 9_999_999)
+  expect survives(oak(), 3, 3_333_334) and not survives(oak(), 3, 3_333_333)
+  expect not survives(oak(), 1_000_000_000, each(0, -5_000_000))
+}
+
+test "a solid strip springs back like the test piece, and layers much less" {
+  expect kept_share(oak(), 1) == 0.75
+  expect kept_share(oak(), 2) == 0.9375
+  expect kept_share(oak(), 5).is_near(0.99, 1e-12)
+}
+
+test "loose layers are easier to bend" {
+  expect stiffness(oak(), 1) == 50_000.0
+  expect stiffness(oak(), 2) == 12_500.0
+  expect stiffness(Stock { ..oak(500_000), modulus: 1_200_000 }, 1) == 25_000.0
+}
