@@ -1,0 +1,111 @@
+// Lays out a form for the wanted curve, bends the strip on it, and sees what it springs back to.
+import ./energy { Guide }
+import ./inches { Distance }
+import ./job { Job }
+import ./polyline { Point }
+import ./spline
+import ./strip { Block, Shape }
+import ./wanted { Wanted }
+import ./wood { Layers }
+
+// The strip is cut into pieces at least this fine, in each span and over the whole rib.
+const pieces_per_span = 8
+const pieces_per_rib = 160
+const pieces_per_overhang = 16
+
+// The guide is the wanted curve, overbent for springback, with an overhang at each end. There's a
+// block at the tip of each overhang, and the others are spread evenly from one end of the rib to
+// the other.
+pub type Form {
+  pub readonly guide: Guide,
+  pub readonly block_rays: List<Size>,
+  pub readonly thickness: F64,
+  pub readonly kept_share: F64,
+  rib_length: F64,
+  target: List<Point>,
+}
+
+// Returns none if the blocks are too few to follow the curve at all.
+pub fn lay_out(job: Job, wanted: Wanted, layers: Layers) -> Form? {
+  spans = job.blocks - 3
+  steps = max(pieces_per_span, pieces_per_rib.ceil_div(spans))
+  thickness = inches.to_float(job.stock.thickness)
+  kept_share = wood.kept_share(job.stock, layers)
+
+  // Going through the blocks' places alone irons out wiggles that the form couldn't follow, such as
+  // those from rounded measurements.
+  face = try spline.through(polyline.resample(wanted.line, wanted.length, spans), steps)
+  overbent = polyline.scale_bends(polyline.offset(face, -thickness / 2.0), 1.0 / kept_share)
+  overhang = inches.to_float(job.overhang)
+  line = with_overhang(with_overhang(overbent.reversed(), overhang).reversed(), overhang)
+
+  var block_rays: List<Size> = [0]
+  for span in 0..=spans { block_rays.push(pieces_per_overhang + span * steps) }
+  block_rays.push(line.size - 1)
+  Form {
+    guide: Guide(line),
+    block_rays,
+    thickness,
+    kept_share,
+    rib_length: wanted.length,
+    target: polyline.resample(wanted.line, wanted.length, spans * steps),
+  }
+}
+
+// A strip's free end is straight, so the rib can only be bent right to its end by extra length that
+// acts as a lever. The bend fades evenly along it.
+fn with_overhang(line: [Point], overhang: F64) -> List<Point> {
+  last = line.size - 1
+  curvature = polyline.curvature(line, last - 1)
+  tangent = -polyline.normal(line, last).perpendicular()
+  step = overhang / F64(pieces_per_overhang)
+  var longer = copy line
+  for piece in 0..pieces_per_overhang {
+    along = (F64(piece) + 0.5) * step
+    swing = curvature * along * (1.0 - along / (2.0 * overhang))
+    longer.push(longer[last + piece] + tangent.rotate(polyline.direction(swing)).scale(step))
+  }
+
+  longer
+}
+
+// A set of blocks, the strip's shape on them, and the rib that comes of it. `misses` goes from each
+// point of the wanted curve to the same point of the rib, once the rib is laid on the curve.
+pub data Trial { blocks: List<Block>, shape: Shape, misses: List<Point> }
+
+// The furthest that any point of the rib is from where it's wanted.
+pub fn Trial.worst_miss(self) -> F64 {
+  @misses.map(miss => miss.length()).max() else panic("a rib has points")
+}
+
+// The sum of the misses squared, which is smooth, and so is what the searches minimize.
+pub fn Trial.misfit(self) -> F64 { @misses.sum(miss => miss.length_squared()) }
+
+// Every block is on the guide, and has a clamp.
+pub fn Form.first_trial(self) -> Trial? {
+  blocks = @block_rays.map(ray => Block { ray, offset: 0.0, is_clamped: true })
+  @bend(blocks, strip.on_guide(@guide, blocks.size))
+}
+
+// Returns none if the strip won't rest on these blocks.
+pub fn Form.bend(self, take blocks: List<Block>, start: Shape) -> Trial? {
+  shape = try strip.settle(@guide, blocks, start)
+  released = polyline.scale_bends(shape.line[@block_rays[1]..], @kept_share)
+  face = polyline.offset(released, @thickness / 2.0)
+  rib = polyline.laid_on(polyline.resample(face, @rib_length, @target.size - 1), @target)
+  misses = List.filled_by(rib.size, at => rib[at] - @target[at])
+  Trial { blocks, shape, misses }
+}
+
+// Where a centerline bends hardest, and the radius of the strip's inner face there.
+pub data Bend { radius: Distance, nearest_block: Size }
+
+pub fn Form.tightest_bend(self, line: [Point]) -> Bend {
+  curvatures = List.filled_by(line.size - 2, at => polyline.curvature(line, at + 1).abs())
+  at = curvatures.find_max_by(curvature => curvature) else panic("a strip has joints")
+  Bend {
+    radius: inches.at_most(1.0 / curvatures[at] - @thickness / 2.0),
+    nearest_block: @block_rays.find_min_by(ray => (ray - at - 1).abs())
+      else panic("a form has blocks"),
+  }
+}
