@@ -1,0 +1,128 @@
+// Chooses the blocks that get the shop's clamps.
+//
+// It starts with a clamp on every block, where the strip is surest to stay on the form, and takes
+// away the one that's missed least until there are few enough. That's a good choice and not always
+// the best one, so if the rib is still off, it tries moving each clamp along.
+import ./correction { correct }
+import ./form { Form, Trial }
+import ./inches { Distance }
+import ./strip { Block }
+
+// Correcting the form is slow, so only the most promising few changes get it.
+const shortlist = 3
+
+pub fn clamp_count(blocks: [Block]) -> Int { blocks.count(block => block.is_clamped) }
+
+// The most that the rib may miss by, and the smallest inside radius that the wood survives.
+pub data Aim { tolerance: F64, least_radius: Distance }
+
+// The search aims for half the tolerance, and leaves the other half for the wood and the shop.
+fn Aim.goal(self) -> F64 { @tolerance / 2.0 }
+
+// These are in order, from best to worst.
+type Grade = good | passable | failing
+
+fn Aim.grade(self, form: Form, trial: Trial) -> Grade {
+  if form.tightest_bend(trial.shape.line).radius < @least_radius { return :failing }
+  miss = trial.worst_miss()
+  if miss <= @goal() { :good } else if miss <= @tolerance { :passable } else { :failing }
+}
+
+// A small gain doesn't count, so that the search ends soon.
+fn Aim.prefers(self, form: Form, trial: Trial, over: Trial) -> Bool {
+  (Int(@grade(form, trial)), trial.misfit()) < (Int(@grade(form, over)), 0.95 * over.misfit())
+}
+
+// Returns the best form that it finds, even if that misses the aim, or none if it finds no way to
+// hold the strip. It leaves clamps on the shelf if the rib is good without them.
+pub fn place(form: Form, owned: Size, aim: Aim) -> Trial? {
+  claim if result is some(placed) { clamp_count(placed.blocks) <= owned }
+
+  var trial = without_slack(correct(form, try form.first_trial(), aim.goal()))
+  while clamp_count(trial.blocks) > owned { trial = try best_of(form, trial, removals(trial), aim) }
+
+  while aim.grade(form, trial) != :good {
+    moved = best_of(form, trial, moves(trial, owned), aim) else break
+    if not aim.prefers(form, moved, over: trial) { break }
+    trial = moved
+  }
+
+  while aim.grade(form, trial) == :good {
+    fewer = best_of(form, trial, removals(trial), aim) else break
+    if aim.grade(form, fewer) != :good { break }
+    trial = fewer
+  }
+
+  trial
+}
+
+// A clamp does nothing where the strip presses on its block anyway.
+fn without_slack(take trial: Trial) -> Trial {
+  for at, edit block in trial.blocks {
+    if trial.shape.contacts[at] is :touching(force) and force >= 0.0 { block.is_clamped = false }
+  }
+
+  trial
+}
+
+// Takes a clamp off one block, or puts one on another, or both.
+data Change { off: Size?, on: Size? }
+
+fn removals(trial: Trial) -> List<Change> {
+  var changes = List<Change>()
+  for at, block in trial.blocks {
+    if block.is_clamped { changes.push(Change { off: at, on: none }) }
+  }
+
+  changes
+}
+
+// Each clamp may go to the nearest free block on either side, and a spare one to any idle block.
+fn moves(trial: Trial, owned: Size) -> List<Change> {
+  has_spare = clamp_count(trial.blocks) < owned
+  var changes = List<Change>()
+  for at, block in trial.blocks {
+    if has_spare and trial.shape.contacts[at] is :clear(_) {
+      changes.push(Change { off: none, on: at })
+    }
+
+    if not block.is_clamped { continue }
+    if trial.blocks[..at].find_last_where(other => not other.is_clamped) is some(before) {
+      changes.push(Change { off: at, on: before })
+    }
+
+    if trial.blocks[at..].find_where(other => not other.is_clamped) is some(ahead) {
+      changes.push(Change { off: at, on: at + ahead })
+    }
+  }
+
+  changes
+}
+
+fn changed(blocks: [Block], change: Change) -> List<Block> {
+  var next = copy blocks
+  if change.off is some(at) { next[at].is_clamped = false }
+  if change.on is some(at) { next[at].is_clamped = true }
+  next
+}
+
+// Makes the change that leaves the closest fit, and corrects the form for it.
+//
+// Each change is also tried with the blocks back on the guide, since earlier corrections may have
+// left a block that's now needed too far from the strip to have any effect.
+fn best_of(form: Form, trial: Trial, changes: [Change], aim: Aim) -> Trial? {
+  on_guide = trial.blocks.map(block => Block { ..block, offset: 0.0 })
+  var best: Trial? = none
+  for blocks in [trial.blocks, on_guide] {
+    var tried = changes.filter_map(change => form.bend(changed(blocks, change), trial.shape))
+    tried.sort_by(candidate => candidate.misfit())
+    for candidate in tried.first_items(shortlist) {
+      corrected = without_slack(correct(form, candidate, aim.goal()))
+      if aim.grade(form, corrected) == :good { return corrected }
+      if best is some(leader) and not aim.prefers(form, corrected, over: leader) { continue }
+      best = corrected
+    }
+  }
+
+  best
+}
