@@ -78,6 +78,22 @@ pub fn scale_bends(line: [Point], factor: F64) -> List<Point> {
   points
 }
 
+// Whether the line comes back to within `clearance` of itself. It errs toward yes by the length of
+// one piece, so that a crossing between two points isn't missed.
+pub fn meets_itself(line: [Point], clearance: F64) -> Bool {
+  along = distances(line)
+  var reach = clearance
+  for at in 1..line.size { reach = max(reach, clearance + along[at] - along[at - 1]) }
+  for at, point in line {
+    for earlier in 0..at {
+      if along[at] - along[earlier] <= 2.0 * reach { break }
+      if (point - line[earlier]).length() < reach { return true }
+    }
+  }
+
+  false
+}
+
 fn centroid(points: [Point]) -> Point {
   var total = vec2(0.0, 0.0)
   for point in points { total += point }

@@ -32,3 +32,9 @@ test "a line that was moved is laid back where it was" (degrees: i16, x: i8, y: 
     line.map(point => point.rotate(direction(F64(degrees).to_radians())) + vec2(F64(x), F64(y)))
   for at, point in laid_on(moved, line) { expect (point - line[at]).length() < 1e-9 }
 }
+
+test "a line meets itself if it crosses, or only comes too close" {
+  expect not meets_itself(arc(10.0, 350.0, 200), 1.0)
+  expect meets_itself(arc(10.0, 350.0, 200), 2.0)
+  expect meets_itself(arc(10.0, 400.0, 21), 0.0)
+}

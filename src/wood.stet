@@ -16,12 +16,12 @@ pub fn most_layers(stock: Stock) -> Layers {
   max(stock.thickness / stock.thinnest_layer, 1)
 }
 
-// Whether the innermost layer survives this inside radius. A bend's strain goes by thickness over
-// radius, so a layer that's a third as thick bends to a third of the radius.
-pub fn survives(stock: Stock, layers: Layers, radius: Distance) -> Bool {
-  claim result == (radius * layers >= stock.tightest_radius)
+// The smallest inside radius that the innermost layer survives. A bend's strain goes by thickness
+// over radius, so a layer that's a third as thick bends to a third of the radius.
+pub fn least_radius(stock: Stock, layers: Layers) -> Distance {
+  claim (result - 1) * layers < stock.tightest_radius <= result * layers
 
-  radius >= stock.tightest_radius.ceil_div(layers)
+  stock.tightest_radius.ceil_div(layers)
 }
 
 // The share of its curvature on the form that the rib keeps when the clamps come off.

@@ -17,10 +17,10 @@ test "layers are counted exactly" {
   expect most_layers(oak(50_000)) == 1
 }
 
-test "a bend right at the limit is allowed" {
-  expect survives(oak(), 1, 10_000_000) and not survives(oak(), 1, 9_999_999)
-  expect survives(oak(), 3, 3_333_334) and not survives(oak(), 3, 3_333_333)
-  expect not survives(oak(), 1_000_000_000, each(0, -5_000_000))
+test "thinner layers bend tighter, and the limit is never rounded down" {
+  expect least_radius(oak(), 1) == 10_000_000
+  expect least_radius(oak(), 3) == 3_333_334
+  expect least_radius(oak(), 1_000_000_000) == 1
 }
 
 test "a solid strip springs back like the test piece, and layers much less" {

@@ -1,0 +1,98 @@
+// Turns a job into a plan that keeps every rule, or into the reason why there's none.
+import ./clamping { Aim }
+import ./form { Bend, Form, Trial }
+import ./inches { Distance }
+import ./job { Job, Side }
+import ./polyline { Point }
+import ./strip { Contact }
+import ./wanted { Wanted }
+import ./wood { Layers }
+
+pub type Pounds = F64 where it >= 0.0
+
+// What a block does. Where there's a clamp, the force is the clamp's pull toward the block.
+pub type Role = pushes(Pounds) | clamped(Pounds) | idle(gap: F64)
+
+// `position` is the point of the block that meets the strip. The first block is at the origin, and
+// the last is on the x axis.
+pub data Station { position: Point, role: Role }
+
+pub data Plan {
+  layers: Layers,
+  stations: List<Station>,
+  tightest: Bend,
+  worst_miss: F64,
+  rib_length: F64,
+  strip_length: F64,  // From the first block to the last, along the strip's longer face.
+  outside: Side,
+}
+
+pub fn Plan.clamp_count(self) -> Int { @stations.count(station => station.role is :clamped(_)) }
+
+pub type Refusal =
+  | no_curve
+  | too_tight(layers: Layers, bend: Bend)
+  | not_held
+  | meets_itself
+  | misses(by: F64)
+
+pub fn make(job: Job) -> Plan {
+  curve = wanted.through(job.points, job.outside) else fail Refusal.no_curve
+  make_with(job, curve, 1)
+}
+
+fn make_with(job: Job, curve: Wanted, layers: Layers) -> Plan {
+  jig = form.lay_out(job, curve, layers) else fail Refusal.not_held
+  aim = Aim {
+    tolerance: inches.to_float(job.tolerance),
+    least_radius: wood.least_radius(job.stock, layers),
+  }
+
+  trial = clamping.place(jig, job.clamps, aim) else fail Refusal.not_held
+  line = trial.shape.line
+  worst_miss = trial.worst_miss()
+  if not (worst_miss <= aim.tolerance) { fail Refusal.misses(worst_miss) }
+
+  tightest = jig.tightest_bend(line)
+  if tightest.radius < aim.least_radius { fail Refusal.too_tight(layers, tightest) }
+  if polyline.meets_itself(line, jig.thickness) { fail Refusal.meets_itself }
+
+  half = jig.thickness / 2.0
+  Plan {
+    layers,
+    stations: stations(jig, trial, wood.stiffness(job.stock, layers)),
+    tightest,
+    worst_miss,
+    rib_length: curve.length,
+    strip_length: max(
+      polyline.length(polyline.offset(line, half)),
+      polyline.length(polyline.offset(line, -half)),
+    ),
+    outside: curve.outside,
+  }
+}
+
+fn stations(jig: Form, trial: Trial, stiffness: F64) -> List<Station> {
+  positions = on_baseline(trial.blocks.map(block => {
+    centerline = jig.guide.points[block.ray] + jig.guide.rays[block.ray].scale(block.offset)
+    centerline - polyline.normal(trial.shape.line, block.ray).scale(jig.thickness / 2.0)
+  }))
+
+  List.filled_by(trial.blocks.size, at => {
+    Station { position: positions[at], role: role(trial.shape.contacts[at], stiffness) }
+  })
+}
+
+fn role(contact: Contact, stiffness: F64) -> Role {
+  match contact {
+    :clear(gap) => :idle(gap)
+    :touching(force) if force < 0.0 => :clamped(-force * stiffness)
+    :touching(force) => :pushes(force * stiffness)
+  }
+}
+
+fn on_baseline(points: [Point]) -> List<Point> {
+  baseline = points[points.size - 1] - points[0]
+  rotation = polyline.direction(-baseline.y.atan2(baseline.x))
+  points.map(point => (point - points[0]).rotate(rotation))
+}

@@ -1,0 +1,51 @@
+import vectors { vec2 }
+import ./helpers { arc, is_within_percent, job_for, wineglass }
+import ./job { Stock }
+
+fn with_limit(job: Job, tightest_radius: inches.Length) -> Job {
+  Job { ..job, stock: Stock { ..job.stock, tightest_radius } }
+}
+
+// The centerline has a radius of 20, so it's bent to 16, and the blocks stand 3/8 inside that.
+test "the blocks for a round rib stand on the overbent circle" {
+  plan = make(Job { ..job_for(arc(20.375, 120.0, 24)), tolerance: 2000 })
+  expect plan.stations.size == 15 and plan.stations[0].position == vec2(0.0, 0.0)
+  expect plan.stations[14].position.y.is_near(0.0, 1e-9)
+  center = plan.stations[7].position - vec2(0.0, 15.625)
+  for station in plan.stations[1..14] {
+    expect (station.position - center).length().is_near(15.625, 0.005)
+  }
+
+  expect is_within_percent(plan.rib_length, 20.375 * 120.0.to_radians(), 0.01)
+  expect is_within_percent(plan.strip_length, 20.0 * 120.0.to_radians() + 12.0 + 0.375 * 3.0, 0.05)
+
+  // The lever of 6 has to bend a strip whose EI is 10,547 to a radius of 16.
+  expect plan.stations[0].role is :clamped(pull)
+    and is_within_percent(pull, 10_547.0 / 16.0 / 6.0, 2.0)
+}
+
+test "a straight rib needs no clamps and no force" {
+  plan = make(job_for([vec2(0.0, 0.0), vec2(8.0, 6.0), vec2(40.0, 30.0)], clamps: 0))
+  expect plan.stations.all(station => station.role == :pushes(0.0))
+}
+
+test "too few clamps are refused" {
+  expect make(job_for(arc(20.0, 120.0, 12), clamps: 1)) fails :not_held
+  expect make(job_for(arc(20.0, 120.0, 12), clamps: 2)) fails :misses(_)
+}
+
+test "too few blocks for the curve are refused" {
+  expect make(Job { ..job_for(wineglass(20)), blocks: 5 }) fails :misses(_)
+}
+
+test "a strip that would break is refused" {
+  expect make(with_limit(job_for(arc(20.375, 120.0, 12)), 16_000_000)) fails :too_tight(1, _)
+}
+
+test "a form that would curl into itself is refused" {
+  expect make(job_for(arc(20.0, 290.0, 24))) fails :meets_itself
+}
+
+test "points that double back are refused" {
+  expect make(job_for([vec2(0.0, 0.0), vec2(9.0, 0.0), vec2(0.0, 0.0)])) fails :no_curve
+}
