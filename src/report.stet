@@ -1,0 +1,103 @@
+// Words a plan or a refusal for the builder.
+import unicode
+import ./form { Bend }
+import ./inches
+import ./job { Job }
+import ./plan { Plan, Refusal, Role, Station }
+import ./wood
+
+pub fn plan_text(job: Job, plan: Plan) -> Text {
+  [strip_section(job, plan), blocks_section(plan), summary_section(job, plan)].join("\n")
+}
+
+fn strip_section(job: Job, plan: Plan) -> Text {
+  stock = job.stock
+  kept_percent = 100.0 * wood.kept_share(stock, plan.layers)
+  """
+    Layers:     none needed. Bend one solid strip, {inches.show(stock.width)} in wide and {inches.show(stock.thickness)} in thick.
+    Length:     {rounded_up(plan.strip_length, 1)} in from the first block to the last, plus some to grip.
+    Tightest:   {bend_text(plan.tightest)}. The limit is {limit_text(job, plan.layers)} in.
+    Springback: the rib keeps {fixed(kept_percent, 1)}% of its bend, and ends within {rounded_up(plan.worst_miss, 3)} in of the curve.
+
+    """
+}
+
+fn blocks_section(plan: Plan) -> Text {
+  var rows: List<List<Text>> = [["Block", "x in", "y in", "Push lb", "Clamp lb"]]
+  for at, station in plan.stations {
+    place: List<Text> = ["{at + 1}", fixed(station.position.x, 3), fixed(station.position.y, 3)]
+    rows.push(place + role_cells(station.role))
+  }
+
+  unicode.format_table(rows, [:right, :right, :right, :right, :right])
+}
+
+fn role_cells(role: Role) -> List<Text> {
+  match role {
+    :pushes(force) => [rounded_up(force, 1)]
+    :clamped(force) => ["", rounded_up(force, 1)]
+    :idle(gap) => ["", "", "idle, {rounded_up(gap, 3)} in clear"]
+  }
+}
+
+fn summary_section(job: Job, plan: Plan) -> Text {
+  clamped = numbers_where(plan.stations, role => role is :clamped(_))
+  idle = numbers_where(plan.stations, role => role is :idle(_))
+  modulus = (job.stock.modulus else wood.assumed_modulus).with_commas()
+  source = if job.stock.modulus is none { "an assumed" } else { "a" }
+  """
+    Clamped:    {clamped}. That takes {plan.clamp_count()} of the shop's {job.clamps.with_noun("clamp", "clamps")}.
+    Idle:       {idle}.
+    Rib:        mark the strip at block 2. The rib is the next {fixed(plan.rib_length, 2)} in of its outside face.
+
+    Each position is where a block's rounded face meets the strip's inside face.
+    The outside face is on the {plan.outside.name}, going from your first point to your last.
+    Forces are for {source} modulus of {modulus} psi.
+
+    """
+}
+
+fn numbers_where(stations: [Station], is_wanted: fn(Role) -> Bool) -> Text {
+  var numbers = List<Text>()
+  for at, station in stations {
+    if is_wanted(station.role) { numbers.push("{at + 1}") }
+  }
+
+  match numbers.size {
+    0 => "no blocks"
+    1 => "block {numbers[0]}"
+    else => "blocks {numbers.join(", ")}"
+  }
+}
+
+pub fn refusal_text(job: Job, refusal: Refusal) -> Text {
+  shop = "{job.blocks} blocks and {job.clamps.with_noun("clamp", "clamps")}"
+  match refusal {
+    :no_curve => "no smooth curve passes through the points. Check their order."
+    :too_tight(layers, bend) => "the strip would break. It has to bend to {bend_text(bend)}, and the limit is {limit_text(job, layers)} in."
+    :not_held => "no way was found to hold the strip on a form with {shop}."
+    :meets_itself =>
+      "the strip would run into itself on the form. Try a shorter overhang, or a rib in two pieces."
+    :misses(by) => "the best form found with {shop} misses the curve by {rounded_up(by, 3)} in, and the tolerance is {inches.show(job.tolerance)} in."
+  }
+}
+
+// A radius is rounded down, so that one past the limit never looks as if it's within it.
+fn bend_text(bend: Bend) -> Text {
+  if bend.radius <= 0 { return "a sharp corner near block {bend.nearest_block + 1}" }
+  if bend.radius == inches.at_most(F64.infinity()) { return "no bend at all" }
+  "a radius of {inches.show(bend.radius - bend.radius % 1000)} in near block {bend.nearest_block + 1}"
+}
+
+fn limit_text(job: Job, layers: wood.Layers) -> Text {
+  inches.show(wood.least_radius(job.stock, layers))
+}
+
+// Adding zero keeps a tiny negative number from showing as -0.
+fn fixed(number: F64, places: u8) -> Text { (number.round_to(places) + 0.0).to_fixed(places) }
+
+// For a number that mustn't look smaller than it is, such as a force, a gap or a miss.
+fn rounded_up(number: F64, places: u8) -> Text {
+  scale = 10.0.powi(places)
+  ((number * scale).ceil() / scale).to_fixed(places)
+}

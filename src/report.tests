@@ -1,0 +1,55 @@
+import vectors { vec2 }
+import ./helpers { arc, job_for }
+
+fn sample() -> Plan {
+  Plan {
+    layers: 1,
+    stations: [
+      Station { position: vec2(0.0, 0.0), role: :clamped(12.31) },
+      Station { position: vec2(-1.5, 5.0004), role: :pushes(140.0) },
+      Station { position: vec2(10.0, 9.0), role: :idle(0.00001) },
+      Station { position: vec2(20.0, -1e-15), role: :clamped(0.001) },
+    ],
+    tightest: Bend { radius: 7_123_999, nearest_block: 1 },
+    worst_miss: 0.0301,
+    rib_length: 30.004,
+    strip_length: 42.01,
+    outside: :left,
+  }
+}
+
+test "a plan's text, with nothing rounded to look safer than it is" {
+  expect plan_text(job_for(arc(20.0, 90.0, 2), clamps: 4), sample()) == """
+    Layers:     none needed. Bend one solid strip, 1 in wide and 0.75 in thick.
+    Length:     42.1 in from the first block to the last, plus some to grip.
+    Tightest:   a radius of 7.123 in near block 2. The limit is 1 in.
+    Springback: the rib keeps 80.0% of its bend, and ends within 0.031 in of the curve.
+
+    Block    x in   y in  Push lb  Clamp lb
+        1   0.000  0.000               12.4
+        2  -1.500  5.000    140.0
+        3  10.000  9.000                     idle, 0.001 in clear
+        4  20.000  0.000                0.1
+
+    Clamped:    blocks 1, 4. That takes 2 of the shop's 4 clamps.
+    Idle:       block 3.
+    Rib:        mark the strip at block 2. The rib is the next 30.00 in of its outside face.
+
+    Each position is where a block's rounded face meets the strip's inside face.
+    The outside face is on the left, going from your first point to your last.
+    Forces are for an assumed modulus of 300,000 psi.
+
+    """
+}
+
+test "each refusal's text" {
+  job = job_for(arc(20.0, 90.0, 2), clamps: 1)
+  expect refusal_text(job, :too_tight(1, Bend { radius: 999_999, nearest_block: 4 }))
+    == "the strip would break. It has to bend to a radius of 0.999 in near block 5, and the limit is 1 in."
+  expect refusal_text(job, :too_tight(1, Bend { radius: -5, nearest_block: 4 }))
+    .contains("a sharp corner")
+  expect refusal_text(job, :not_held)
+    == "no way was found to hold the strip on a form with 15 blocks and 1 clamp."
+  expect refusal_text(job, :misses(0.12501))
+    == "the best form found with 15 blocks and 1 clamp misses the curve by 0.126 in, and the tolerance is 0.125 in."
+}
