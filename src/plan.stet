@@ -38,7 +38,46 @@ pub type Refusal =
 
 pub fn make(job: Job) -> Plan {
   curve = wanted.through(job.points, job.outside) else fail Refusal.no_curve
-  make_with(job, curve, 1)
+  most = wood.most_layers(job.stock)
+  var layers = fewest_layers(job, curve, most)
+
+  // With only some blocks clamped, the strip may bend harder than the curve itself calls for.
+  loop {
+    return make_with(job, curve, layers) catch refusal {
+      :too_tight(_, bend) = refusal else fail refusal
+      if layers == most or bend.radius <= 0 { fail refusal }
+      layers = min(max(layers + 1, job.stock.tightest_radius.ceil_div(bend.radius)), most)
+      continue
+    }
+  }
+}
+
+// The fewest layers that can follow the whole form. More layers bend tighter and need less
+// overbending, so this can search by halves.
+fn fewest_layers(job: Job, curve: Wanted, most: Layers) -> Layers {
+  claim if succeeds { result <= most }
+
+  if overbend(job, curve, 1) is none { return 1 }
+  if overbend(job, curve, most) is some(bend) { fail Refusal.too_tight(most, bend) }
+  var too_few = 1, enough = most
+  while enough - too_few > 1 {
+    middle = (too_few + enough) / 2
+    if overbend(job, curve, middle) is none { enough = middle } else { too_few = middle }
+  }
+
+  enough
+}
+
+// The bend that's past the wood's limit when the strip is clamped to every block, if there is one.
+// If the strip won't even rest there, the form's own curve stands in for it.
+fn overbend(job: Job, curve: Wanted, layers: Layers) -> Bend? {
+  jig = form.lay_out(job, curve, layers) else fail Refusal.not_held
+  bend = match jig.first_trial() {
+    some(trial) => jig.tightest_bend(trial.shape.line)
+    none => jig.tightest_bend(jig.guide.points)
+  }
+
+  if bend.radius < wood.least_radius(job.stock, layers) { bend } else { none }
 }
 
 fn make_with(job: Job, curve: Wanted, layers: Layers) -> Plan {

@@ -38,8 +38,34 @@ test "too few blocks for the curve are refused" {
   expect make(Job { ..job_for(wineglass(20)), blocks: 5 }) fails :misses(_)
 }
 
-test "a strip that would break is refused" {
-  expect make(with_limit(job_for(arc(20.375, 120.0, 12)), 16_000_000)) fails :too_tight(1, _)
+// The form's inside radius is 15.6 for a solid strip, 18.6 for two layers, and nearly 19.6 for six.
+test "a strip that would break is replaced by the fewest layers that won't" {
+  (limit, layers) = each((15, 1), (16, 2), (36, 2), (38, 3), (58, 4), (97, 5), (98, 6), (116, 6))
+  plan = make(with_limit(job_for(arc(20.375, 120.0, 12)), limit * 1_000_000))
+  expect plan.layers == layers
+  expect plan.tightest.radius * layers >= limit * 1_000_000
+}
+
+test "a strip is refused if its layers would be too thin to cut" {
+  job = with_limit(job_for(arc(20.375, 120.0, 12)), 118_000_000)
+  expect make(job) fails :too_tight(6, _)
+  expect make(Job {
+    ..job,
+    stock: Stock { ..job.stock, thinnest_layer: 1_000_000 },
+  }) fails :too_tight(1, _)
+
+  expect make(Job { ..job, stock: Stock { ..job.stock, thinnest_layer: 1 } }).layers == 7
+}
+
+test "layers are used when a shortage of clamps makes the strip bend harder" {
+  job = with_limit(Job { ..job_for(arc(20.375, 100.0, 12)), tolerance: 250_000 }, 15_400_000)
+  expect make(job).layers == 1
+  expect make(Job { ..job, clamps: 2 }).layers == 2
+}
+
+test "a curve that's tighter than the strip is thick is refused" {
+  job = job_for(arc(each(0.7, 0.3, 0.01), 90.0, 6))
+  expect make(Job { ..job, stock: Stock { ..job.stock, thinnest_layer: 1 } }) fails :too_tight(_, _)
 }
 
 test "a form that would curl into itself is refused" {

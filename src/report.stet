@@ -11,15 +11,20 @@ pub fn plan_text(job: Job, plan: Plan) -> Text {
 }
 
 fn strip_section(job: Job, plan: Plan) -> Text {
-  stock = job.stock
-  kept_percent = 100.0 * wood.kept_share(stock, plan.layers)
+  kept_percent = 100.0 * wood.kept_share(job.stock, plan.layers)
   """
-    Layers:     none needed. Bend one solid strip, {inches.show(stock.width)} in wide and {inches.show(stock.thickness)} in thick.
+    Layers:     {layers_text(job, plan.layers)}
     Length:     {rounded_up(plan.strip_length, 1)} in from the first block to the last, plus some to grip.
     Tightest:   {bend_text(plan.tightest)}. The limit is {limit_text(job, plan.layers)} in.
     Springback: the rib keeps {fixed(kept_percent, 1)}% of its bend, and ends within {rounded_up(plan.worst_miss, 3)} in of the curve.
 
     """
+}
+
+fn layers_text(job: Job, layers: wood.Layers) -> Text {
+  section = "{inches.show(job.stock.width)} in wide and {inches.show(job.stock.thickness / layers)} in thick"
+  if layers == 1 { return "none needed. Bend one solid strip, {section}." }
+  "a solid strip would break. Glue {layers} layers on the form, each {section}."
 }
 
 fn blocks_section(plan: Plan) -> Text {
@@ -44,6 +49,7 @@ fn summary_section(job: Job, plan: Plan) -> Text {
   clamped = numbers_where(plan.stations, role => role is :clamped(_))
   idle = numbers_where(plan.stations, role => role is :idle(_))
   modulus = (job.stock.modulus else wood.assumed_modulus).with_commas()
+  glue_note = if plan.layers > 1 { " They don't include pressure for the glue." } else { "" }
   source = if job.stock.modulus is none { "an assumed" } else { "a" }
   """
     Clamped:    {clamped}. That takes {plan.clamp_count()} of the shop's {job.clamps.with_noun("clamp", "clamps")}.
@@ -52,7 +58,7 @@ fn summary_section(job: Job, plan: Plan) -> Text {
 
     Each position is where a block's rounded face meets the strip's inside face.
     The outside face is on the {plan.outside.name}, going from your first point to your last.
-    Forces are for {source} modulus of {modulus} psi.
+    Forces are for {source} modulus of {modulus} psi.{glue_note}
 
     """
 }
@@ -74,7 +80,10 @@ pub fn refusal_text(job: Job, refusal: Refusal) -> Text {
   shop = "{job.blocks} blocks and {job.clamps.with_noun("clamp", "clamps")}"
   match refusal {
     :no_curve => "no smooth curve passes through the points. Check their order."
-    :too_tight(layers, bend) => "the strip would break. It has to bend to {bend_text(bend)}, and the limit is {limit_text(job, layers)} in."
+    :too_tight(layers, bend) => {
+      even = if layers > 1 { ", even as {layers} layers" } else { "" }
+      "the strip would break{even}. It has to bend to {bend_text(bend)}, and the limit is {limit_text(job, layers)} in."
+    }
     :not_held => "no way was found to hold the strip on a form with {shop}."
     :meets_itself =>
       "the strip would run into itself on the form. Try a shorter overhang, or a rib in two pieces."

@@ -53,3 +53,15 @@ test "each refusal's text" {
   expect refusal_text(job, :misses(0.12501))
     == "the best form found with 15 blocks and 1 clamp misses the curve by 0.126 in, and the tolerance is 0.125 in."
 }
+
+test "layers are named, with their own limit" {
+  job = job_for(arc(20.0, 90.0, 2))
+  text = plan_text(job, Plan { ..sample(), layers: 4 })
+  expect text.starts_with(
+    "Layers:     a solid strip would break. Glue 4 layers on the form, each 1 in wide and 0.1875 in thick.\n"
+  )
+  expect text.contains("The limit is 0.25 in.") and text.contains("keeps 98.8%")
+  expect text.ends_with("psi. They don't include pressure for the glue.\n")
+  expect refusal_text(job, :too_tight(5, Bend { radius: 100_000, nearest_block: 4 }))
+    == "the strip would break, even as 5 layers. It has to bend to a radius of 0.1 in near block 5, and the limit is 0.2 in."
+}
