@@ -54,7 +54,12 @@ fn main() -> u8 {
   }
 
   made = plan.make(wanted) catch refusal {
-    return stop(refused, "refused: {report.refusal_text(wanted, refusal)}")
+    var message = "refused: {report.refusal_text(wanted, refusal)}"
+    if refusal is :not_held | :misses(_) {
+      message += " {report.advice_text(plan.clamps_that_would_do(wanted))}"
+    }
+
+    return stop(refused, message)
   }
 
   io.with_stdout(add => add(report.plan_text(wanted, made))) catch e {

@@ -52,6 +52,17 @@ pub fn make(job: Job) -> Plan {
   }
 }
 
+// For a job that was refused, a larger number of clamps with which it gets a plan, if there is one.
+pub fn clamps_that_would_do(job: Job) -> Int? {
+  if job.clamps >= job.blocks { return none }
+  with_plenty = make(Job { ..job, clamps: job.blocks }) catch _ { return none }
+  needed = max(with_plenty.clamp_count(), job.clamps + 1)
+
+  // The search takes another path with fewer clamps, so the advice is tried before it's given.
+  _ = make(Job { ..job, clamps: needed }) catch _ { return job.blocks }
+  needed
+}
+
 // The fewest layers that can follow the whole form. More layers bend tighter and need less
 // overbending, so this can search by halves.
 fn fewest_layers(job: Job, curve: Wanted, most: Layers) -> Layers {

@@ -34,6 +34,12 @@ test "too few clamps are refused" {
   expect make(job_for(arc(20.0, 120.0, 12), clamps: 2)) fails :misses(_)
 }
 
+test "a shop with too few clamps is told how many would do" {
+  expect clamps_that_would_do(job_for(arc(20.0, 120.0, 12), clamps: each(0, 2))) == 3
+  expect clamps_that_would_do(Job { ..job_for(wineglass(20), clamps: each(2, 5)), blocks: 5 })
+    is none
+}
+
 test "too few blocks for the curve are refused" {
   expect make(Job { ..job_for(wineglass(20)), blocks: 5 }) fails :misses(_)
 }

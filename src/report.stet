@@ -91,6 +91,13 @@ pub fn refusal_text(job: Job, refusal: Refusal) -> Text {
   }
 }
 
+// What to try when the strip can't be held to the curve.
+pub fn advice_text(clamps_that_would_do: Int?) -> Text {
+  clamps = clamps_that_would_do
+    else return "More clamps wouldn't help. Check the points, or try more blocks or a wider tolerance."
+  "It can be done with {clamps.with_noun("clamp", "clamps")}."
+}
+
 // A radius is rounded down, so that one past the limit never looks as if it's within it.
 fn bend_text(bend: Bend) -> Text {
   if bend.radius <= 0 { return "a sharp corner near block {bend.nearest_block + 1}" }
