@@ -25,7 +25,13 @@ type Grade = good | passable | failing
 fn Aim.grade(self, form: Form, trial: Trial) -> Grade {
   if form.tightest_bend(trial.shape.line).radius < @least_radius { return :failing }
   miss = trial.worst_miss()
-  if miss <= @goal() { :good } else if miss <= @tolerance { :passable } else { :failing }
+  if not (miss <= @tolerance) { return :failing }
+  if miss <= @goal() and follows_form(form, trial) { :good } else { :passable }
+}
+
+// A strip that's bent in the open, far from most of its blocks, is only right if the wood is even.
+fn follows_form(form: Form, trial: Trial) -> Bool {
+  not trial.shape.contacts.any(contact => contact is :clear(gap) and gap > form.thickness / 2.0)
 }
 
 // A small gain doesn't count, so that the search ends soon.

@@ -39,7 +39,7 @@ test "one clamp can't hold a strip around an arc" {
 
 // These are the misses from trying every choice of blocks, which takes too long to do here.
 test "the search comes close to the best choice of blocks" {
-  (owned, best) = each((2, 0.085), (4, 0.018), (5, 0.013))
+  (owned, best) = each((2, 0.086), (4, 0.022), (5, 0.019))
   form = form_for(Job { ..job_for(wineglass(20)), blocks: 11 })
   trial = place(form, owned, Aim { ..eighth, tolerance: 0.01 }) else panic("not held")
   expect clamp_count(trial.blocks) <= owned and trial.worst_miss() < 1.2 * best

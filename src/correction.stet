@@ -12,6 +12,10 @@ const max_rounds = 12
 const nudge = 1e-6            // A share of the strip's length.
 const worthwhile_gain = 0.05  // A share of the misfit.
 
+// Sliding the whole form changes the rib very little, so without a slight pull back to the guide,
+// the working blocks can wander inches from the idle ones for a tiny gain.
+const tether = 3e-5
+
 // Stops once the worst miss is down to `goal`, since closer than that only chases small errors in
 // the builder's points. The clamps stay on the blocks that they're on.
 pub fn correct(form: Form, take trial: Trial, goal: F64) -> Trial {
@@ -65,11 +69,15 @@ fn improved(form: Form, trial: Trial) -> Trial? {
   }
 
   // Damping is the same for every block, so that one with little effect isn't moved a long way.
-  right_side = all.map(lever => -overlap(lever.effect, trial.misses))
   points_per_block = F64(trial.misses.size) / F64(trial.blocks.size)
-  for damping in [1e-6, 1e-4, 1e-2, 1.0] {
+  right_side = all.map(lever => {
+    -overlap(lever.effect, trial.misses)
+      - tether * points_per_block * trial.blocks[lever.block].offset
+  })
+
+  for damping in [0.0, 1e-3, 3e-2, 1.0] {
     var damped = copy matrix
-    for row in 0..all.size { damped.add(row, row, damping * points_per_block) }
+    for row in 0..all.size { damped.add(row, row, (tether + damping) * points_per_block) }
     moves = damped.solve(right_side) else continue
     var blocks = copy trial.blocks
     for at, lever in all { blocks[lever.block].offset += moves[at] }

@@ -10,8 +10,8 @@ import ./wood { Layers }
 
 // The strip is cut into pieces at least this fine, in each span and over the whole rib.
 const pieces_per_span = 8
-const pieces_per_rib = 160
-const pieces_per_overhang = 16
+const pieces_per_rib = 320
+const pieces_per_overhang = 32
 
 // The guide is the wanted curve, overbent for springback, with an overhang at each end. There's a
 // block at the tip of each overhang, and the others are spread evenly from one end of the rib to

@@ -35,7 +35,7 @@ test "a refusal prints no plan, and exits with 1" with scenarios {
   with_tool(() => {
     expect run_command("-", input: arch.replace("clamps 4", "clamps 0")) == CommandResult {
       exit_code: 1,
-      stderr: "ribform: refused: the best form found with 5 blocks and 0 clamps misses the curve by 1.341 in, and the tolerance is 0.125 in. It can be done with 2 clamps.\n",
+      stderr: "ribform: refused: the best form found with 5 blocks and 0 clamps misses the curve by 1.345 in, and the tolerance is 0.125 in. It can be done with 2 clamps.\n",
     }
   })
 }

@@ -33,7 +33,7 @@ pub type Refusal =
   | no_curve
   | too_tight(layers: Layers, bend: Bend)
   | not_held
-  | meets_itself
+  | collides
   | misses(by: F64)
 
 pub fn make(job: Job) -> Plan {
@@ -105,12 +105,18 @@ fn make_with(job: Job, curve: Wanted, layers: Layers) -> Plan {
 
   tightest = jig.tightest_bend(line)
   if tightest.radius < aim.least_radius { fail Refusal.too_tight(layers, tightest) }
-  if polyline.meets_itself(line, jig.thickness) { fail Refusal.meets_itself }
+
+  positions = block_positions(jig, trial)
+  if collides(line, jig.thickness, positions) { fail Refusal.collides }
 
   half = jig.thickness / 2.0
   Plan {
     layers,
-    stations: stations(jig, trial, wood.stiffness(job.stock, layers)),
+    stations: stations(
+      on_baseline(positions),
+      trial.shape.contacts,
+      wood.stiffness(job.stock, layers),
+    ),
     tightest,
     worst_miss,
     rib_length: curve.length,
@@ -122,14 +128,28 @@ fn make_with(job: Job, curve: Wanted, layers: Layers) -> Plan {
   }
 }
 
-fn stations(jig: Form, trial: Trial, stiffness: F64) -> List<Station> {
-  positions = on_baseline(trial.blocks.map(block => {
-    centerline = jig.guide.points[block.ray] + jig.guide.rays[block.ray].scale(block.offset)
-    centerline - polyline.normal(trial.shape.line, block.ray).scale(jig.thickness / 2.0)
-  }))
-
+// Each block is square across from its own point of the strip. That's so for an idle one too, so
+// its gap is exact, and the builder can mark the rib's end from it.
+fn block_positions(jig: Form, trial: Trial) -> List<Point> {
+  line = trial.shape.line
   List.filled_by(trial.blocks.size, at => {
-    Station { position: positions[at], role: role(trial.shape.contacts[at], stiffness) }
+    ray = trial.blocks[at].ray
+    gap = if trial.shape.contacts[at] is :clear(distance) { distance } else { 0.0 }
+    line[ray] - polyline.normal(line, ray).scale(jig.thickness / 2.0 + gap)
+  })
+}
+
+// Whether the strip runs into itself, or into a block that's meant for another part of it.
+fn collides(line: [Point], thickness: F64, blocks: [Point]) -> Bool {
+  reach = 0.999 * thickness / 2.0  // A working block is half the thickness from the centerline.
+  polyline.meets_itself(line, thickness)
+    or blocks.any(block => line.any(point => (point - block).length() < reach))
+}
+
+fn stations(positions: [Point], contacts: [Contact], stiffness: F64) -> List<Station> {
+  List.filled_by(contacts.size, at => Station {
+    position: positions[at],
+    role: role(contacts[at], stiffness),
   })
 }
 

@@ -75,7 +75,13 @@ test "a curve that's tighter than the strip is thick is refused" {
 }
 
 test "a form that would curl into itself is refused" {
-  expect make(job_for(arc(20.0, 290.0, 24))) fails :meets_itself
+  expect make(job_for(arc(20.0, 290.0, 24))) fails :collides
+}
+
+test "a block in the path of another part of the strip is a collision" {
+  line = arc(10.0, 180.0, 180)
+  expect not collides(line, 1.0, [vec2(0.0, 9.5), vec2(9.4, 0.0)])
+  expect collides(line, 1.0, [vec2(0.0, 9.5), vec2(9.6, 0.0)])
 }
 
 test "points that double back are refused" {

@@ -85,8 +85,7 @@ pub fn refusal_text(job: Job, refusal: Refusal) -> Text {
       "the strip would break{even}. It has to bend to {bend_text(bend)}, and the limit is {limit_text(job, layers)} in."
     }
     :not_held => "no way was found to hold the strip on a form with {shop}."
-    :meets_itself =>
-      "the strip would run into itself on the form. Try a shorter overhang, or a rib in two pieces."
+    :collides => "the strip would run into itself or the back of its form. Try a shorter overhang, or a rib in two pieces."
     :misses(by) => "the best form found with {shop} misses the curve by {rounded_up(by, 3)} in, and the tolerance is {inches.show(job.tolerance)} in."
   }
 }
