@@ -20,12 +20,12 @@ pub data Aim { tolerance: F64, least_radius: Distance }
 fn Aim.goal(self) -> F64 { @tolerance / 2.0 }
 
 // These are in order, from best to worst.
-type Grade = good | passable | failing
+type Grade = good | passable | too_tight | misses
 
 fn Aim.grade(self, form: Form, trial: Trial) -> Grade {
-  if form.tightest_bend(trial.shape.line).radius < @least_radius { return :failing }
   miss = trial.worst_miss()
-  if not (miss <= @tolerance) { return :failing }
+  if not (miss <= @tolerance) { return :misses }
+  if form.tightest_bend(trial.shape.line).radius < @least_radius { return :too_tight }
   if miss <= @goal() and follows_form(form, trial) { :good } else { :passable }
 }
 
@@ -36,7 +36,11 @@ fn follows_form(form: Form, trial: Trial) -> Bool {
 
 // A small gain doesn't count, so that the search ends soon.
 fn Aim.prefers(self, form: Form, trial: Trial, over: Trial) -> Bool {
-  (Int(@grade(form, trial)), trial.misfit()) < (Int(@grade(form, over)), 0.95 * over.misfit())
+  (grade, other) = (@grade(form, trial), @grade(form, over))
+  if grade != other { return Int(grade) < Int(other) }
+  if grade != :too_tight { return trial.misfit() < 0.95 * over.misfit() }
+  radius = form.tightest_bend(over.shape.line).radius
+  form.tightest_bend(trial.shape.line).radius > radius + radius.abs() / 100
 }
 
 // Returns the best form that it finds, even if that misses the aim, or none if it finds no way to
@@ -48,7 +52,7 @@ pub fn place(form: Form, owned: Size, aim: Aim) -> Trial? {
   while clamp_count(trial.blocks) > owned { trial = try best_of(form, trial, removals(trial), aim) }
 
   while aim.grade(form, trial) != :good {
-    moved = best_of(form, trial, moves(trial, owned), aim) else break
+    moved = best_of(form, trial, removals(trial) + moves(trial, owned), aim) else break
     if not aim.prefers(form, moved, over: trial) { break }
     trial = moved
   }

@@ -39,16 +39,26 @@ pub type Refusal =
 pub fn make(job: Job) -> Plan {
   curve = wanted.through(job.points, job.outside) else fail Refusal.no_curve
   most = wood.most_layers(job.stock)
-  var layers = fewest_layers(job, curve, most)
 
-  // With only some blocks clamped, the strip may bend harder than the curve itself calls for.
+  // Double the layers until the strip survives, and then close in on the fewest that do.
+  var too_few = 0, layers: Layers = 1
   loop {
-    return make_with(job, curve, layers) catch refusal {
-      :too_tight(_, bend) = refusal else fail refusal
-      if layers == most or bend.radius <= 0 { fail refusal }
-      layers = min(max(layers + 1, job.stock.tightest_radius.ceil_div(bend.radius)), most)
+    var plan = make_with(job, curve, layers) catch refusal {
+      if refusal is not :too_tight(_, _) or layers == most { fail refusal }
+      too_few = layers
+      layers = min(2 * layers, most)
       continue
     }
+
+    while plan.layers - too_few > 1 {
+      middle = (too_few + plan.layers) / 2
+      plan = make_with(job, curve, middle) catch _ {
+        too_few = middle
+        continue
+      }
+    }
+
+    return plan
   }
 }
 
@@ -63,32 +73,11 @@ pub fn clamps_that_would_do(job: Job) -> Int? {
   needed
 }
 
-// The fewest layers that can follow the whole form. More layers bend tighter and need less
-// overbending, so this can search by halves.
-fn fewest_layers(job: Job, curve: Wanted, most: Layers) -> Layers {
-  claim if succeeds { result <= most }
-
-  if overbend(job, curve, 1) is none { return 1 }
-  if overbend(job, curve, most) is some(bend) { fail Refusal.too_tight(most, bend) }
-  var too_few = 1, enough = most
-  while enough - too_few > 1 {
-    middle = (too_few + enough) / 2
-    if overbend(job, curve, middle) is none { enough = middle } else { too_few = middle }
-  }
-
-  enough
-}
-
-// The bend that's past the wood's limit when the strip is clamped to every block, if there is one.
-// If the strip won't even rest there, the form's own curve stands in for it.
-fn overbend(job: Job, curve: Wanted, layers: Layers) -> Bend? {
-  jig = form.lay_out(job, curve, layers) else fail Refusal.not_held
-  bend = match jig.first_trial() {
-    some(trial) => jig.tightest_bend(trial.shape.line)
-    none => jig.tightest_bend(jig.guide.points)
-  }
-
-  if bend.radius < wood.least_radius(job.stock, layers) { bend } else { none }
+// The hardest bend when the strip is clamped to every block. If the strip won't even rest there,
+// the form's own curve stands in for it.
+fn bend_to_follow(jig: Form) -> Bend {
+  trial = jig.first_trial() else return jig.tightest_bend(jig.guide.points)
+  jig.tightest_bend(trial.shape.line)
 }
 
 fn make_with(job: Job, curve: Wanted, layers: Layers) -> Plan {
@@ -98,11 +87,21 @@ fn make_with(job: Job, curve: Wanted, layers: Layers) -> Plan {
     least_radius: wood.least_radius(job.stock, layers),
   }
 
-  trial = clamping.place(jig, job.clamps, aim) else fail Refusal.not_held
-  line = trial.shape.line
-  worst_miss = trial.worst_miss()
-  if not (worst_miss <= aim.tolerance) { fail Refusal.misses(worst_miss) }
+  // The search can ease a bend a little, as it should one that comes of rounded measurements. If it
+  // finds no fit for a curve that's past the limit, the limit is the reason to give.
+  needed = bend_to_follow(jig)
+  if 2 * needed.radius < aim.least_radius { fail Refusal.too_tight(layers, needed) }
+  past_limit = if needed.radius < aim.least_radius {
+    Refusal.too_tight(layers, needed)
+  } else {
+    none
+  }
 
+  trial = clamping.place(jig, job.clamps, aim) else fail (past_limit else Refusal.not_held)
+  worst_miss = trial.worst_miss()
+  if not (worst_miss <= aim.tolerance) { fail (past_limit else Refusal.misses(worst_miss)) }
+
+  line = trial.shape.line
   tightest = jig.tightest_bend(line)
   if tightest.radius < aim.least_radius { fail Refusal.too_tight(layers, tightest) }
 

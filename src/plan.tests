@@ -1,5 +1,5 @@
 import vectors { vec2 }
-import ./helpers { arc, is_within_percent, job_for, wineglass }
+import ./helpers { arc, form_for, is_within_percent, job_for, wineglass }
 import ./job { Stock }
 
 fn with_limit(job: Job, tightest_radius: inches.Length) -> Job {
@@ -67,6 +67,24 @@ test "layers are used when a shortage of clamps makes the strip bend harder" {
   job = with_limit(Job { ..job_for(arc(20.375, 100.0, 12)), tolerance: 250_000 }, 15_400_000)
   expect make(job).layers == 1
   expect make(Job { ..job, clamps: 2 }).layers == 2
+}
+
+// The true curve's form is within the limit, but one through every rounded point isn't.
+test "points that were rounded to sixteenths don't force layers" {
+  sixteenths = """
+    0,0 30,0 60,1 90,2 120,4 150,6 180,9 210,12 240,16 270,21 300,26 329,32 358,39 387,47 416,57
+    444,68 471,81 497,97 521,115 543,135 563,157 581,182 596,208 608,235 617,264 625,293 630,323
+    634,353 636,383 637,413
+    """
+  line = sixteenths.words().map(pair => {
+    numbers = pair.split(',').map(number => number.to_float() else panic("not a number"))
+    vec2(numbers[0] / 16.0, numbers[1] / 16.0)
+  })
+
+  plain = with_limit(job_for(line, clamps: 7), 12_600_000)
+  job = Job { ..plain, stock: Stock { ..plain.stock, thickness: 920_000 } }
+  expect bend_to_follow(form_for(job)).radius < 12_600_000
+  expect make(job).layers == 1
 }
 
 test "a curve that's tighter than the strip is thick is refused" {
