@@ -6,12 +6,10 @@
 import ./correction { correct }
 import ./form { Form, Trial }
 import ./inches { Distance }
-import ./strip { Block }
+import ./strip { Block, clamp_count }
 
 // Correcting the form is slow, so only the most promising few changes get it.
 const shortlist = 3
-
-pub fn clamp_count(blocks: [Block]) -> Int { blocks.count(block => block.is_clamped) }
 
 // The most that the rib may miss by, and the smallest inside radius that the wood survives.
 pub data Aim { tolerance: F64, least_radius: Distance }
@@ -48,28 +46,21 @@ fn Aim.prefers(self, form: Form, trial: Trial, over: Trial) -> Bool {
 pub fn place(form: Form, owned: Size, aim: Aim) -> Trial? {
   claim if result is some(placed) { clamp_count(placed.blocks) <= owned }
 
-  var trial = without_slack(correct(form, try form.first_trial(), aim.goal()))
-  while clamp_count(trial.blocks) > owned { trial = try best_of(form, trial, removals(trial), aim) }
+  var trial = correct(form, try form.first_trial(), aim.goal()).without_slack()
+  while clamp_count(trial.blocks) > owned {
+    trial = try best_of(form, trial, removals(trial), aim, clamp_count(trial.blocks) - 1)
+  }
 
   while aim.grade(form, trial) != :good {
-    moved = best_of(form, trial, removals(trial) + moves(trial, owned), aim) else break
+    moved = best_of(form, trial, removals(trial) + moves(trial), aim, owned) else break
     if not aim.prefers(form, moved, over: trial) { break }
     trial = moved
   }
 
   while aim.grade(form, trial) == :good {
-    fewer = best_of(form, trial, removals(trial), aim) else break
+    fewer = best_of(form, trial, removals(trial), aim, owned) else break
     if aim.grade(form, fewer) != :good { break }
     trial = fewer
-  }
-
-  trial
-}
-
-// A clamp does nothing where the strip presses on its block anyway.
-fn without_slack(take trial: Trial) -> Trial {
-  for at, edit block in trial.blocks {
-    if trial.shape.contacts[at] is :touching(force) and force >= 0.0 { block.is_clamped = false }
   }
 
   trial
@@ -88,13 +79,10 @@ fn removals(trial: Trial) -> List<Change> {
 }
 
 // Each clamp may go to the nearest free block on either side, and a spare one to any idle block.
-fn moves(trial: Trial, owned: Size) -> List<Change> {
-  has_spare = clamp_count(trial.blocks) < owned
+fn moves(trial: Trial) -> List<Change> {
   var changes = List<Change>()
   for at, block in trial.blocks {
-    if has_spare and trial.shape.contacts[at] is :clear(_) {
-      changes.push(Change { off: none, on: at })
-    }
+    if trial.shape.contacts[at] is :clear(_) { changes.push(Change { off: none, on: at }) }
 
     if not block.is_clamped { continue }
     if trial.blocks[..at].find_last_where(other => not other.is_clamped) is some(before) {
@@ -116,18 +104,33 @@ fn changed(blocks: [Block], change: Change) -> List<Block> {
   next
 }
 
-// Makes the change that leaves the closest fit, and corrects the form for it.
+// Makes the change that leaves the closest fit, and corrects the form for it. It skips any change
+// that needs more than `most_clamps`.
 //
 // Each change is also tried with the blocks back on the guide, since earlier corrections may have
 // left a block that's now needed too far from the strip to have any effect.
-fn best_of(form: Form, trial: Trial, changes: [Change], aim: Aim) -> Trial? {
+fn best_of(form: Form, trial: Trial, changes: [Change], aim: Aim, most_clamps: Int) -> Trial? {
+  claim if result is some(chosen) { clamp_count(chosen.blocks) <= most_clamps }
+
   on_guide = trial.blocks.map(block => Block { ..block, offset: 0.0 })
   var best: Trial? = none
   for blocks in [trial.blocks, on_guide] {
-    var tried = changes.filter_map(change => form.bend(changed(blocks, change), trial.shape))
+    invariant if best is some(leader) { clamp_count(leader.blocks) <= most_clamps }
+
+    var tried = List<Trial>()
+    for change in changes {
+      invariant every each in tried { clamp_count(each.blocks) <= most_clamps }
+
+      next = changed(blocks, change)
+      if clamp_count(next) > most_clamps { continue }
+      tried.push(form.bend(next, trial.shape) else continue)
+    }
+
     tried.sort_by(candidate => candidate.misfit())
     for candidate in tried.first_items(shortlist) {
-      corrected = without_slack(correct(form, candidate, aim.goal()))
+      invariant if best is some(leader) { clamp_count(leader.blocks) <= most_clamps }
+
+      corrected = correct(form, candidate, aim.goal()).without_slack()
       if aim.grade(form, corrected) == :good { return corrected }
       if best is some(leader) and not aim.prefers(form, corrected, over: leader) { continue }
       best = corrected

@@ -7,6 +7,7 @@
 import ./banded { Matrix }
 import ./form { Form, Trial }
 import ./polyline { Point }
+import ./strip { clamp_count }
 
 const max_rounds = 12
 const nudge = 1e-6            // A share of the strip's length.
@@ -19,6 +20,8 @@ const tether = 3e-5
 // Stops once the worst miss is down to `goal`, since closer than that only chases small errors in
 // the builder's points. The clamps stay on the blocks that they're on.
 pub fn correct(form: Form, take trial: Trial, goal: F64) -> Trial {
+  claim clamp_count(result.blocks) == clamp_count((old trial).blocks)
+
   var best = trial
   for _ in 0..max_rounds {
     if best.worst_miss() <= goal { break }
@@ -60,6 +63,8 @@ fn overlap(a: [Point], b: [Point]) -> F64 {
 
 // Returns none if no move of the blocks gives a better fit.
 fn improved(form: Form, trial: Trial) -> Trial? {
+  claim if result is some(better) { clamp_count(better.blocks) == clamp_count(trial.blocks) }
+
   all = levers(form, trial)
   var matrix = Matrix(all.size, all.size)
   for row, lever in all {

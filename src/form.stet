@@ -4,7 +4,7 @@ import ./inches { Distance }
 import ./job { Job }
 import ./polyline { Point }
 import ./spline
-import ./strip { Block, Shape }
+import ./strip { Block, Shape, clamp_count }
 import ./wanted { Wanted }
 import ./wood { Layers }
 
@@ -71,7 +71,24 @@ fn with_overhang(line: [Point], overhang: F64) -> List<Point> {
 
 // A set of blocks, the strip's shape on them, and the rib that comes of it. `misses` goes from each
 // point of the wanted curve to the same point of the rib, once the rib is laid on the curve.
-pub data Trial { blocks: List<Block>, shape: Shape, misses: List<Point> }
+pub type Trial {
+  pub readonly blocks: List<Block>,
+  pub readonly shape: Shape,
+  pub readonly misses: List<Point>,
+}
+  claim strip.only_clamps_pull(@blocks, @shape.contacts)
+
+// A clamp does nothing where the strip presses on its block anyway.
+pub fn Trial.without_slack(self) -> Trial {
+  claim clamp_count(result.blocks) <= clamp_count(@blocks)
+
+  blocks = List.filled_by(@blocks.size, at => Block {
+    ..@blocks[at],
+    is_clamped: @shape.contacts[at].pulls(),
+  })
+
+  Trial { ..self, blocks }
+}
 
 // The furthest that any point of the rib is from where it's wanted.
 pub fn Trial.worst_miss(self) -> F64 {
@@ -89,6 +106,8 @@ pub fn Form.first_trial(self) -> Trial? {
 
 // Returns none if the strip won't rest on these blocks.
 pub fn Form.bend(self, take blocks: List<Block>, start: Shape) -> Trial? {
+  claim if result is some(trial) { identical(trial.blocks, old blocks) }
+
   shape = try strip.settle(@guide, blocks, start)
   released = polyline.scale_bends(shape.line[@block_rays[1]..], @kept_share)
   face = polyline.offset(released, @thickness / 2.0)

@@ -36,7 +36,17 @@ pub type Refusal =
   | collides
   | misses(by: F64)
 
+// What a builder is promised of every plan.
+pub spec fn keeps_the_rules(job: Job, plan: Plan) -> Bool {
+  plan.stations.count(station => station.role is :clamped(_)) <= job.clamps
+    and (plan.layers == 1 or plan.layers * job.stock.thinnest_layer <= job.stock.thickness)
+    and plan.tightest.radius * plan.layers >= job.stock.tightest_radius
+    and plan.worst_miss <= inches.to_float(job.tolerance)
+}
+
 pub fn make(job: Job) -> Plan {
+  claim if succeeds { keeps_the_rules(job, result) }
+
   curve = wanted.through(job.points, job.outside) else fail Refusal.no_curve
   most = wood.most_layers(job.stock)
 
@@ -81,6 +91,10 @@ fn bend_to_follow(jig: Form) -> Bend {
 }
 
 fn make_with(job: Job, curve: Wanted, layers: Layers) -> Plan {
+  proved require layers == 1 or layers * job.stock.thinnest_layer <= job.stock.thickness
+
+  claim if succeeds { keeps_the_rules(job, result) and result.layers == layers }
+
   jig = form.lay_out(job, curve, layers) else fail Refusal.not_held
   aim = Aim {
     tolerance: inches.to_float(job.tolerance),
@@ -146,6 +160,12 @@ fn collides(line: [Point], thickness: F64, blocks: [Point]) -> Bool {
 }
 
 fn stations(positions: [Point], contacts: [Contact], stiffness: F64) -> List<Station> {
+  claim result.size == contacts.size
+  claim every at in 0..contacts.size { (result[at].role is :clamped(_)) == contacts[at].pulls() }
+  claim every at in 0..contacts.size {
+    (result[at].role is :idle(_)) == (contacts[at] is :clear(_))
+  }
+
   List.filled_by(contacts.size, at => Station {
     position: positions[at],
     role: role(contacts[at], stiffness),

@@ -15,6 +15,16 @@ pub data Block { ray: Size, offset: F64, is_clamped: Bool }
 // negative where the strip is pulled toward the block.
 pub type Contact = touching(F64) | clear(gap: F64)
 
+pub fn Contact.pulls(self) -> Bool { self is :touching(force) and force < 0.0 }
+
+// Blocks can only push, so wherever the strip is pulled, there has to be a clamp.
+pub spec fn only_clamps_pull(blocks: [Block], contacts: [Contact]) -> Bool {
+  blocks.size == contacts.size
+    and every at in 0..blocks.size { blocks[at].is_clamped or not contacts[at].pulls() }
+}
+
+pub fn clamp_count(blocks: [Block]) -> Int { blocks.count(block => block.is_clamped) }
+
 pub data Shape { offsets: List<F64>, line: List<Point>, contacts: List<Contact> }
 
 // These are shares of the guide's length, or for a force, of one over its square.
@@ -35,6 +45,8 @@ pub fn on_guide(guide: Guide, block_count: Size) -> Shape {
 // as when the strip slides out through its clamps in a growing loop.
 pub fn settle(guide: Guide, blocks: [Block], start: Shape) -> Shape? {
   require blocks.size == start.contacts.size
+
+  claim if result is some(shape) { only_clamps_pull(blocks, shape.contacts) }
 
   var touches = List.filled_by(blocks.size, at => {
     block = blocks[at]
@@ -159,8 +171,17 @@ fn describe(
 
 // The block with no clamp that would have to pull hardest to keep the strip, if any would.
 fn hardest_pulling(blocks: [Block], contacts: [Contact]) -> Int? {
+  claim if result is none {
+    every at in 0..contacts.size { blocks[at].is_clamped or not contacts[at].pulls() }
+  }
+
   var hardest: Int? = none, lowest = 0.0
   for at, contact in contacts {
+    invariant if hardest is none {
+      lowest == 0.0
+        and every done in 0..at { blocks[done].is_clamped or not contacts[done].pulls() }
+    }
+
     if not blocks[at].is_clamped and contact is :touching(force) and force < lowest {
       hardest = at
       lowest = force
