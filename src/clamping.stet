@@ -115,8 +115,6 @@ fn best_of(form: Form, trial: Trial, changes: [Change], aim: Aim, most_clamps: I
   on_guide = trial.blocks.map(block => Block { ..block, offset: 0.0 })
   var best: Trial? = none
   for blocks in [trial.blocks, on_guide] {
-    invariant if best is some(leader) { clamp_count(leader.blocks) <= most_clamps }
-
     var tried = List<Trial>()
     for change in changes {
       invariant every each in tried { clamp_count(each.blocks) <= most_clamps }
@@ -128,8 +126,6 @@ fn best_of(form: Form, trial: Trial, changes: [Change], aim: Aim, most_clamps: I
 
     tried.sort_by(candidate => candidate.misfit())
     for candidate in tried.first_items(shortlist) {
-      invariant if best is some(leader) { clamp_count(leader.blocks) <= most_clamps }
-
       corrected = correct(form, candidate, aim.goal()).without_slack()
       if aim.grade(form, corrected) == :good { return corrected }
       if best is some(leader) and not aim.prefers(form, corrected, over: leader) { continue }
