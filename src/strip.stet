@@ -66,6 +66,7 @@ pub fn settle(guide: Guide, blocks: [Block], start: Shape) -> Shape? {
     }
 
     shape = describe(guide, blocks, touches, offsets, forces)
+    if runs_backward(guide, shape.line) { return none }
     pulling = hardest_pulling(blocks, shape.contacts) else {
       return if step.is_stable { shape } else { none }
     }
@@ -167,6 +168,15 @@ fn describe(
   })
 
   Shape { offsets: copy offsets, line, contacts }
+}
+
+// Rays cross at the center of a bend, and a strip beyond there would have its blocks on its left.
+fn runs_backward(guide: Guide, line: [Point]) -> Bool {
+  for at, ray in guide.rays {
+    if not (ray.dot(polyline.normal(line, at)) > 0.0) { return true }
+  }
+
+  false
 }
 
 // The block with no clamp that would have to pull hardest to keep the strip, if any would.

@@ -76,6 +76,12 @@ test "a strip that's held by its ends past a half circle slides off" {
   expect settle(guide, blocks, on_guide(guide, 13)) is none
 }
 
+test "a strip that's pulled through the center of its bend isn't a solution" {
+  (guide, even) = round_form(120.0, _ => true)
+  blocks = even.map(block => Block { ..block, offset: -15.0 })
+  expect settle(guide, blocks, on_guide(guide, 13)) is none
+}
+
 test "on any blocks, the strip is balanced, and no nearby shape has less energy" (seed: u16) {
   var rng = random.new(seed)
   (guide, even) =
