@@ -1,5 +1,6 @@
 import vectors { vec2 }
 import ./helpers { arc, job_for }
+import ./job { Stock, TestPiece }
 
 fn sample() -> Plan {
   Plan {
@@ -64,4 +65,43 @@ test "layers are named, with their own limit" {
   expect text.ends_with("psi. They don't include pressure for the glue.\n")
   expect refusal_text(job, :too_tight(5, Bend { radius: 100_000, nearest_block: 4 }))
     == "the strip would break, even as 5 layers. It has to bend to a radius of 0.1 in near block 5, and the limit is 0.2 in."
+}
+
+// Most of these are absurd, and have to be refused in words.
+type Few = Int where 0 <= it <= 4
+
+table Extreme | length: inches.Length {
+  usual       | 1_000_000
+  tiny        | 1
+  small       | 100_000
+  large       | 30_000_000
+  huge        | 1_000_000_000_000
+}
+
+test "any job gets a plan or a refusal, with real numbers in it" (
+  corners: [(i8, i8); 4],
+  sizes: [Extreme; 7],
+  clamps: Few,
+) {
+  set_time_limit(120s)
+  scale = sizes[0].length.ceil_div(200)
+  stock = Stock {
+    width: 1_000_000,
+    thickness: sizes[1].length,
+    tightest_radius: sizes[2].length,
+    thinnest_layer: sizes[3].length,
+    test_piece: TestPiece { bent: min(sizes[4].length, 25_000_000), relaxed: 30_000_000 },
+  }
+
+  job = Job {
+    stock,
+    points: corners.map(((x, y)) => (scale * Int(x), scale * Int(y))),
+    clamps,
+    blocks: 6,
+    overhang: sizes[5].length,
+    tolerance: sizes[6].length,
+  }
+
+  text = plan_text(job, plan.make(job)) catch refusal { refusal_text(job, refusal) }
+  expect not text.contains("NaN") and not text.lower_ascii().contains("inf")
 }

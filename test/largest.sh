@@ -1,0 +1,27 @@
+#!/bin/sh
+# Runs the built program, $PROGRAM, with the most blocks that a form may have, and 100,000 points.
+set -eu
+
+cat > job <<END
+width 1-1/2
+thickness 1
+tightest-radius 14
+thinnest-layer 1/8
+test-bent 15
+test-relaxed 18
+clamps 12
+blocks 100
+END
+
+# Half of an ellipse, whose ends have a radius of 12.
+awk 'BEGIN {
+  for (i = 0; i < 100000; i++) printf "point %.6f %.6f\n", 48 * cos(i * 3.14159e-5), 24 * sin(i * 3.14159e-5)
+}' >> job
+
+"$PROGRAM" job > plan
+head -4 plan
+grep -q "Glue 2 layers" plan
+awk '
+  $1 ~ /^[0-9]+$/ { blocks++ }
+  /^Clamped/ { for (i = 1; i < NF; i++) if ($i == "takes") clamps = $(i + 1) }
+  END { exit !(blocks == 100 && clamps >= 2 && clamps <= 12) }' plan
