@@ -54,12 +54,8 @@ fn main() -> u8 {
   }
 
   made = plan.make(wanted) catch refusal {
-    var message = "refused: {report.refusal_text(wanted, refusal)}"
-    if refusal is :not_held | :misses(_) {
-      message += " {report.advice_text(plan.clamps_that_would_do(wanted))}"
-    }
-
-    return stop(refused, message)
+    advice = report.advice_text(refusal, plan.clamps_that_would_do(wanted))
+    return stop(refused, "refused: {report.refusal_text(wanted, refusal)}{advice}")
   }
 
   io.with_stdout(add => add(report.plan_text(wanted, made))) catch e {

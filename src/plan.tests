@@ -67,6 +67,10 @@ test "layers are used when a shortage of clamps makes the strip bend harder" {
   job = with_limit(Job { ..job_for(arc(20.375, 100.0, 12)), tolerance: 250_000 }, 15_400_000)
   expect make(job).layers == 1
   expect make(Job { ..job, clamps: 2 }).layers == 2
+
+  solid_only = Job { ..job, clamps: 2, stock: Stock { ..job.stock, thinnest_layer: 750_000 } }
+  expect make(solid_only) fails :too_tight(1, _)
+  expect clamps_that_would_do(solid_only) is some(clamps) and clamps > 2
 }
 
 // The true curve's form is within the limit, but one through every rounded point isn't.

@@ -90,11 +90,18 @@ pub fn refusal_text(job: Job, refusal: Refusal) -> Text {
   }
 }
 
-// What to try when the strip can't be held to the curve.
-pub fn advice_text(clamps_that_would_do: Int?) -> Text {
-  clamps = clamps_that_would_do
-    else return "More clamps wouldn't help. Check the points, or try more blocks or a wider tolerance."
-  "It can be done with {clamps.with_noun("clamp", "clamps")}."
+// A sentence to add to a refusal, or nothing. Even a bend that's too tight can come of too few
+// clamps.
+pub fn advice_text(refusal: Refusal, clamps_that_would_do: Int?) -> Text {
+  if clamps_that_would_do is some(clamps) {
+    return " It can be done with {clamps.with_noun("clamp", "clamps")}."
+  }
+
+  match refusal {
+    :not_held | :misses(_) =>
+      " More clamps wouldn't help. Check the points, or try more blocks or a wider tolerance."
+    :no_curve | :too_tight(_, _) | :collides => ""
+  }
 }
 
 // A radius is rounded down, so that one past the limit never looks as if it's within it.

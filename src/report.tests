@@ -55,6 +55,13 @@ test "each refusal's text" {
     == "the best form found with 15 blocks and 1 clamp misses the curve by 0.126 in, and the tolerance is 0.125 in."
 }
 
+test "advice says whether more clamps would help" {
+  tight = Refusal.too_tight(1, Bend { radius: 5, nearest_block: 0 })
+  expect advice_text(tight, 4) == " It can be done with 4 clamps."
+  expect advice_text(tight, none) == ""
+  expect advice_text(:not_held, none).starts_with(" More clamps wouldn't help.")
+}
+
 test "layers are named, with their own limit" {
   job = job_for(arc(20.0, 90.0, 2))
   text = plan_text(job, Plan { ..sample(), layers: 4 })
