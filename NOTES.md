@@ -23,3 +23,25 @@ SPEC.md is a brief, so these were decided here. The owner may want them otherwis
 5. When the clamps come off, the rib springs back to the curve I asked for, within my tolerance, or
    I'm told that it can't be done.
 6. The forces are those of a real strip at rest on those blocks, however far it's bent.
+
+## Other rules
+
+- Blocks are spread evenly along the rib, with one at each of its ends, and one more at the tip of
+  each overhang. They all stand on the rib's inside face, and a clamp holds the strip to a block.
+- A block is taken as a point of contact. The room that blocks and clamps take up isn't checked.
+- The wanted curve is a cubic spline through the points. Each end follows the circle through the
+  three points there.
+- If the outside is on the right of the points, the form is their mirror image. It's the same rib,
+  turned over.
+- The miss is measured with the released rib slid and turned to fit the curve best.
+- The search aims for half the tolerance, but accepts all of it. It leaves a clamp unused if the rib
+  stays within that half, and the strip within half its thickness of every block.
+- Layers are equal, and add up to the full thickness, with no allowance for the saw or the glue. With
+  n layers, the limit on the radius is n times smaller, and the springback n² times smaller.
+- Layers are only used because of the bending limit, which covers the overhangs too. The plan has the
+  fewest that the search can make work.
+- A block that the strip touches with no force, as on a straight rib, isn't idle.
+- A refusal names a number of clamps that would get a plan, if there is one. It may not be the least.
+- Forces, gaps, the miss and the strip's length are rounded up, and the tightest radius down.
+- Lengths are read to a millionth of an inch, and may be up to a million inches. A form has at most
+  100 blocks, since the search's time grows steeply with them.
