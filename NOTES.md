@@ -2,16 +2,7 @@
 
 ## Open questions
 
-SPEC.md is a brief, so these were decided here. The owner may want them otherwise.
-
-- **What are the "bending limits"?** Taken as two: the tightest radius that the full-thickness strip
-  survives, and the thinnest layer that the shop can cut.
-- **How does one test piece predict a whole rib?** The wood is taken to keep the same share of every
-  bend that the test piece kept of its own. Real oak keeps less of a gentle bend than of a hard one,
-  so the test piece should be bent about as hard as the rib.
-- **How stiff is the wood?** Forces need a stiffness, and the brief doesn't ask the builder for one.
-  It's an optional setting, with a rough figure for steamed oak. Nothing but the forces depends on it.
-- **Which face is the wanted curve?** The outside one, where the planking lies.
+None.
 
 ## Rules that must always hold
 
@@ -26,6 +17,13 @@ SPEC.md is a brief, so these were decided here. The owner may want them otherwis
 
 ## Other rules
 
+- The bending limits are two: the tightest radius that the full-thickness strip survives, and the
+  thinnest layer that the shop can cut.
+- The wood keeps the same share of every bend that the test piece kept of its own. Real oak keeps less
+  of a gentle bend than of a hard one, so the test piece should be bent about as hard as the rib.
+- The wood's stiffness is an optional setting, with a rough figure for steamed oak. Nothing but the
+  forces depends on it.
+- The wanted curve is the rib's outside face, where the planking lies.
 - Blocks are spread evenly along the rib, with one at each of its ends, and one more at the tip of
   each overhang. They all stand on the rib's inside face, and a clamp holds the strip to a block.
 - A block is taken as a point of contact. The room that blocks and clamps take up isn't checked.
