@@ -46,29 +46,29 @@ pub fn Matrix.damped(self, damping: F64) -> Matrix {
 pub fn Matrix.solve(take self, right_side: [F64]) -> List<F64>? {
   require right_side.size == @size
 
-  for row in 0..@size {
-    first = max(row - @reach, 0)
-    for column in first..=row {
-      var rest = @at(row, column)
-      for k in first..column { rest -= @at(row, k) * @at(column, k) }
-      if column == row and not (rest > 0.0) { return none }
-      @entries[@slot(row, column)] = if column == row {
-        rest.sqrt()
-      } else {
-        rest / @at(column, column)
-      }
-    }
-  }
-
+  // Each row is factored and substituted in one pass, so that their divisions overlap in time.
   var unknowns = copy right_side
   for row in 0..@size {
-    for k in max(row - @reach, 0)..row { unknowns[row] -= @at(row, k) * unknowns[k] }
-    unknowns[row] /= @at(row, row)
+    first = max(row - @reach, 0)
+    var pivot = @at(row, row), unknown = unknowns[row]
+    for column in first..row {
+      var rest = @at(row, column)
+      for k in first..column { rest -= @at(row, k) * @at(column, k) }
+      factor = rest / @at(column, column)
+      @entries[@slot(row, column)] = factor
+      pivot -= factor * factor
+      unknown -= factor * unknowns[column]
+    }
+
+    if not (pivot > 0.0) { return none }
+    @entries[@slot(row, row)] = pivot.sqrt()
+    unknowns[row] = unknown / @at(row, row)
   }
 
   for row in reverse 0..@size {
-    unknowns[row] /= @at(row, row)
-    for k in max(row - @reach, 0)..row { unknowns[k] -= @at(row, k) * unknowns[row] }
+    var unknown = unknowns[row]
+    for k in reverse row + 1..min(row + @reach + 1, @size) { unknown -= @at(k, row) * unknowns[k] }
+    unknowns[row] = unknown / @at(row, row)
   }
 
   unknowns
