@@ -3,6 +3,7 @@
 // It starts with a clamp on every block, where the strip is surest to stay on the form, and takes
 // away the one that's missed least until there are few enough. That's a good choice and not always
 // the best one, so if the rib is still off, it tries moving each clamp along.
+import parallel
 import ./correction { correct }
 import ./form { Form, Trial }
 import ./inches { Distance }
@@ -115,18 +116,16 @@ fn best_of(form: Form, trial: Trial, changes: [Change], aim: Aim, most_clamps: I
   on_guide = trial.blocks.map(block => Block { ..block, offset: 0.0 })
   var best: Trial? = none
   for blocks in [trial.blocks, on_guide] {
-    var tried = List<Trial>()
-    for change in changes {
-      invariant every each in tried { clamp_count(each.blocks) <= most_clamps }
-
-      next = changed(blocks, change)
-      if clamp_count(next) > most_clamps { continue }
-      tried.push(form.bend(next, trial.shape) else continue)
-    }
-
+    allowed = changes
+      .map(change => changed(blocks, change))
+      .filter(next => clamp_count(next) <= most_clamps)
+    var tried = parallel.map(allowed, next => form.bend(next, trial.shape)).filter_map(bent => bent)
     tried.sort_by(candidate => candidate.misfit())
-    for candidate in tried.first_items(shortlist) {
-      corrected = correct(form, candidate, aim.goal()).without_slack()
+    finalists = parallel.map(tried.first_items(shortlist), candidate => {
+      correct(form, candidate, aim.goal()).without_slack()
+    })
+
+    for corrected in finalists {
       if aim.grade(form, corrected) == :good { return corrected }
       if best is some(leader) and not aim.prefers(form, corrected, over: leader) { continue }
       best = corrected

@@ -4,6 +4,7 @@
 // path between the blocks, and stands off them where there's no clamp. This is the
 // Levenberg-Marquardt method: nudge each block, see how the released rib moves, and solve for the
 // best move of them all.
+import parallel
 import ./banded { Matrix }
 import ./form { Form, Trial }
 import ./polyline { Point }
@@ -36,23 +37,24 @@ pub fn correct(form: Form, take trial: Trial, goal: F64) -> Trial {
 // How far each point of the rib moves for a unit move of one block.
 type Lever { block: Size, effect: List<Point> }
 
-// An idle block has no effect, so it stays where it is.
 fn levers(form: Form, trial: Trial) -> List<Lever> {
-  distance = nudge * form.guide.length
-  var found = List<Lever>()
-  for block, contact in trial.shape.contacts {
-    if contact is :clear(_) { continue }
-    var blocks = copy trial.blocks
-    blocks[block].offset += distance
-    nudged = form.bend(blocks, trial.shape) else continue
-    effect = List.filled_by(
-      trial.misses.size,
-      at => (nudged.misses[at] - trial.misses[at]).scale(1.0 / distance),
-    )
-    found.push(Lever { block, effect })
-  }
+  parallel
+    .filled_by(trial.blocks.size, block => lever_at(form, trial, block))
+    .filter_map(found => found)
+}
 
-  found
+// An idle block has no effect, so it stays where it is.
+fn lever_at(form: Form, trial: Trial, block: Size) -> Lever? {
+  if trial.shape.contacts[block] is :clear(_) { return none }
+  distance = nudge * form.guide.length
+  var blocks = copy trial.blocks
+  blocks[block].offset += distance
+  nudged = try form.bend(blocks, trial.shape)
+  effect = List.filled_by(
+    trial.misses.size,
+    at => (nudged.misses[at] - trial.misses[at]).scale(1.0 / distance),
+  )
+  Lever { block, effect }
 }
 
 fn overlap(a: [Point], b: [Point]) -> F64 {
