@@ -57,3 +57,37 @@ test "the help describes the job file" with scenarios {
     expect run_command("--help").stdout.contains("tightest-radius R")
   })
 }
+
+const dory_sample: [u8] = embed "../examples/dory.rib"
+
+// Runs the dory example, with these lines in place of its own settings of the same names.
+fn run_dory(settings: [Str]) -> CommandResult {
+  names = settings.map(line => line.cut(' ').0)
+  kept = dory_sample.utf8_lossy().lines().filter(line => not names.has(line.cut(' ').0))
+  run_command("-", input: "{kept.join("\n")}\n{settings.join("\n")}\n")
+}
+
+test "a rib that 3 clamps bend solid is still solid with more" with scenarios {
+  set_time_limit(120s)
+  (thinnest, clamps) = each(("1/8", 3), ("1/8", 6), ("5/8", 3), ("5/8", 6), ("5/8", 12))
+  with_tool(() => {
+    result = run_dory(["tightest-radius 14-1/2", "thinnest-layer {thinnest}", "clamps {clamps}"])
+    expect result.exit_code == 0 and result.stdout.starts_with("Layers:     none needed.")
+  })
+}
+
+test "a job that 2 clamps can do isn't refused with more" with scenarios {
+  set_time_limit(120s)
+  clamps = each(2, 3, 4, 5, 6)
+  with_tool(() => {
+    expect run_dory(["blocks 6", "tolerance 1/16", "clamps {clamps}"]).exit_code == 0
+  })
+}
+
+test "a rib that no number of clamps can bend is refused, with no advice" with scenarios {
+  with_tool(() => {
+    result = run_dory(["tightest-radius 30", "thinnest-layer 5/8"])
+    expect result.exit_code == 1 and result.stdout == ""
+    expect result.stderr.contains("would break") and result.stderr.ends_with("limit is 30 in.\n")
+  })
+}
