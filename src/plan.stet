@@ -72,6 +72,15 @@ pub fn make(job: Job) -> Plan {
   }
 }
 
+// A shop can always leave clamps on the shelf.
+pub proof fn more_clamps_never_hurt(job: Job, more: Size) {
+  require more >= job.clamps
+
+  claim if make(job) returns plan {
+    make(Job { ..job, clamps: more }) returns other and other.layers <= plan.layers
+  }
+}
+
 // For a job that was refused, a larger number of clamps with which it gets a plan, if there is one.
 pub fn clamps_that_would_do(job: Job) -> Int? {
   if job.clamps >= job.blocks { return none }

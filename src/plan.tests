@@ -1,3 +1,4 @@
+import random
 import vectors { vec2 }
 import ./helpers { arc, form_for, is_within_percent, job_for, wineglass }
 import ./job { Stock }
@@ -108,4 +109,37 @@ test "a block in the path of another part of the strip is a collision" {
 
 test "points that double back are refused" {
   expect make(job_for([vec2(0.0, 0.0), vec2(9.0, 0.0), vec2(0.0, 0.0)])) fails :no_curve
+}
+
+// A rib with a turn at the bilge, whose bending limit and tolerance are near what its form can
+// meet. That's where the search's luck decides the answer.
+fn marginal_job(seed: u16) -> Job {
+  var rng = random.new(seed)
+  (breadth, depth) = (24.0 + 8.0 * rng.float(), 20.0 + 8.0 * rng.float())
+  line = List.filled_by(7, at => {
+    angle = (15.0 * F64(at)).to_radians()
+    vec2(breadth * angle.sin(), depth * angle.cos())
+  })
+
+  job = Job { ..job_for(line), blocks: rng.between(6, 8), tolerance: rng.between(40_000, 160_000) }
+  layers = rng.between(1, 2)
+  radius = bend_to_follow(form_for(job, layers)).radius
+  tightest_radius = radius * layers * rng.between(95, 110) / 100
+  thinnest_layer = job.stock.thickness / rng.between(1, 3)
+  Job { ..job, stock: Stock { ..job.stock, tightest_radius, thinnest_layer } }
+}
+
+test "the answers for every size of shop agree" (seed: u16) {
+  set_time_limit(120s)
+  job = marginal_job(seed)
+  var layers_so_far: Layers? = none
+  for clamps in 1..=job.blocks {
+    plan = make(Job { ..job, clamps }) catch _ {
+      expect layers_so_far is none
+      continue
+    }
+
+    if layers_so_far is some(layers) { expect plan.layers <= layers }
+    layers_so_far = plan.layers
+  }
 }
