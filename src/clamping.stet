@@ -1,8 +1,9 @@
-// Chooses the blocks that get the shop's clamps.
+// Chooses the blocks that get clamps, for every number of clamps that a shop might own.
 //
-// It starts with a clamp on every block, where the strip is surest to stay on the form, and takes
-// away the one that's missed least until there are few enough. That's a good choice and not always
-// the best one, so if the rib is still off, it tries moving each clamp along.
+// It starts with a clamp on every block, where the strip is surest to stay on the form, and keeps
+// taking away the one that's missed least. That makes a ladder of forms, with fewer clamps on each
+// rung. A rung is a good choice and not always the best one, so if its rib is off, it tries moving
+// each clamp along. By luck, that can end better with few clamps than with many.
 import parallel
 import ./correction { correct }
 import ./form { Form, Trial }
@@ -33,6 +34,13 @@ fn follows_form(form: Form, trial: Trial) -> Bool {
   not trial.shape.contacts.any(contact => contact is :clear(gap) and gap > form.thickness / 2.0)
 }
 
+// Lower is better. Within a grade, that's the closer rib, or the easier bend if both are too tight.
+fn Aim.rank(self, form: Form, trial: Trial) -> (Int, F64) {
+  grade = @grade(form, trial)
+  if grade != :too_tight { return (Int(grade), trial.worst_miss()) }
+  (Int(grade), -inches.to_float(form.tightest_bend(trial.shape.line).radius))
+}
+
 // A small gain doesn't count, so that the search ends soon.
 fn Aim.prefers(self, form: Form, trial: Trial, over: Trial) -> Bool {
   (grade, other) = (@grade(form, trial), @grade(form, over))
@@ -42,29 +50,66 @@ fn Aim.prefers(self, form: Form, trial: Trial, over: Trial) -> Bool {
   form.tightest_bend(trial.shape.line).radius > radius + radius.abs() / 100
 }
 
-// Returns the best form that it finds, even if that misses the aim, or none if it finds no way to
-// hold the strip. It leaves clamps on the shelf if the rib is good without them.
-pub fn place(form: Form, owned: Size, aim: Aim) -> Trial? {
-  claim if result is some(placed) { clamp_count(placed.blocks) <= owned }
+// Returns the forms that it finds, with the best first, even if they miss the aim. There are none
+// if it finds no way to hold the strip.
+pub fn options(form: Form, aim: Aim) -> List<Trial> {
+  rungs = ladder(form, aim)
+  found = parallel.filled_by(rungs.size, at => options_from(form, rungs, at, aim))
+  found.flat_map(trials => trials).sorted_by(trial => aim.rank(form, trial))
+}
 
-  var trial = correct(form, try form.first_trial(), aim.goal()).without_slack()
-  while clamp_count(trial.blocks) > owned {
-    trial = try best_of(form, trial, removals(trial), aim, clamp_count(trial.blocks) - 1)
+fn ladder(form: Form, aim: Aim) -> List<Trial> {
+  first = form.first_trial() else return []
+  var rungs: List<Trial> = [correct(form, first, aim.goal()).without_slack()]
+  while with_fewer(form, rungs[rungs.size - 1], aim) is some(next) { rungs.push(next) }
+  rungs
+}
+
+fn with_fewer(form: Form, trial: Trial, aim: Aim) -> Trial? {
+  best_of(form, trial, removals(trial), aim, clamp_count(trial.blocks) - 1)
+}
+
+// The forms for the shops that have enough clamps for this rung, but not for the one above it.
+fn options_from(form: Form, rungs: [Trial], at: Size, aim: Aim) -> List<Trial> {
+  rung = rungs[at]
+  if aim.grade(form, rung) == :good {
+    is_wasteful = rungs.get(at + 1) is some(next) and aim.grade(form, next) == :good
+    return if is_wasteful { [] } else { [rung] }
   }
 
+  var found = List<Trial>()
+  var owned = if at == 0 { rung.blocks.size } else { clamp_count(rungs[at - 1].blocks) - 1 }
+  while owned >= clamp_count(rung.blocks) {
+    (trial, most_used) = rearranged(form, rung, owned, aim)
+    found.push(trial)
+
+    // Any shop that would always have had a clamp to spare gets that same form.
+    owned = min(owned - 1, most_used)
+  }
+
+  found
+}
+
+// Moves the clamps for as long as that helps, and leaves on the shelf any that the rib is good
+// without. Also returns the most that were in use along the way.
+fn rearranged(form: Form, start: Trial, owned: Int, aim: Aim) -> (Trial, Int) {
+  claim if clamp_count(start.blocks) <= owned { clamp_count(result.0.blocks) <= owned }
+
+  var trial = start, most_used = clamp_count(start.blocks)
   while aim.grade(form, trial) != :good {
     moved = best_of(form, trial, removals(trial) + moves(trial), aim, owned) else break
     if not aim.prefers(form, moved, over: trial) { break }
     trial = moved
+    most_used = max(most_used, clamp_count(trial.blocks))
   }
 
   while aim.grade(form, trial) == :good {
-    fewer = best_of(form, trial, removals(trial), aim, owned) else break
+    fewer = with_fewer(form, trial, aim) else break
     if aim.grade(form, fewer) != :good { break }
     trial = fewer
   }
 
-  trial
+  (trial, most_used)
 }
 
 // Takes a clamp off one block, or puts one on another, or both.

@@ -15,6 +15,11 @@ fn picture(trial: Trial) -> Text {
   letters
 }
 
+// The best form that a shop has the clamps for.
+fn place(form: Form, owned: Int, aim: Aim) -> Trial? {
+  options(form, aim).first_where(trial => clamp_count(trial.blocks) <= owned)
+}
+
 fn round_form(degrees: F64) -> Form {
   form_for(Job { ..job_for(arc(20.0, degrees, 12)), blocks: 11 })
 }

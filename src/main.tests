@@ -91,3 +91,11 @@ test "a rib that no number of clamps can bend is refused, with no advice" with s
     expect result.stderr.contains("would break") and result.stderr.ends_with("limit is 30 in.\n")
   })
 }
+
+test "spare clamps buy a closer rib" with scenarios {
+  set_time_limit(120s)
+  (clamps, miss) = each((2, "0.089"), (3, "0.041"), (6, "0.013"))
+  with_tool(() => {
+    expect run_dory(["clamps {clamps}"]).stdout.contains("ends within {miss} in of the curve")
+  })
+}

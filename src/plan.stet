@@ -1,4 +1,8 @@
 // Turns a job into a plan that keeps every rule, or into the reason why there's none.
+//
+// The search is a heuristic, which may do better with few clamps than with many. So it's run for
+// every size of shop, whatever the job says, and the shop then takes the best plan that it has the
+// clamps for.
 import ./clamping { Aim }
 import ./form { Bend, Form, Trial }
 import ./inches { Distance }
@@ -39,7 +43,11 @@ pub type Refusal =
 // What a builder is promised of every plan.
 pub spec fn keeps_the_rules(job: Job, plan: Plan) -> Bool {
   plan.stations.count(station => station.role is :clamped(_)) <= job.clamps
-    and (plan.layers == 1 or plan.layers * job.stock.thinnest_layer <= job.stock.thickness)
+    and makes_the_rib(job, plan)
+}
+
+spec fn makes_the_rib(job: Job, plan: Plan) -> Bool {
+  (plan.layers == 1 or plan.layers * job.stock.thinnest_layer <= job.stock.thickness)
     and plan.tightest.radius * plan.layers >= job.stock.tightest_radius
     and plan.worst_miss <= inches.to_float(job.tolerance)
 }
@@ -48,28 +56,8 @@ pub fn make(job: Job) -> Plan {
   claim if succeeds { keeps_the_rules(job, result) }
 
   curve = wanted.through(job.points, job.outside) else fail Refusal.no_curve
-  most = wood.most_layers(job.stock)
-
-  // Double the layers until the strip survives, and then close in on the fewest that do.
-  var too_few = 0, layers: Layers = 1
-  loop {
-    var plan = make_with(job, curve, layers) catch refusal {
-      if refusal is not :too_tight(_, _) or layers == most { fail refusal }
-      too_few = layers
-      layers = min(2 * layers, most)
-      continue
-    }
-
-    while plan.layers - too_few > 1 {
-      middle = (too_few + plan.layers) / 2
-      plan = make_with(job, curve, middle) catch _ {
-        too_few = middle
-        continue
-      }
-    }
-
-    return plan
-  }
+  found = survey(Job { ..job, clamps: job.blocks }, curve)
+  found.best_for(job.clamps) else fail found.refusals[min(job.clamps, job.blocks)]
 }
 
 // A shop can always leave clamps on the shelf.
@@ -92,6 +80,99 @@ pub fn clamps_that_would_do(job: Job) -> Int? {
   needed
 }
 
+// What the search comes to for each number of clamps. The plans of larger shops come first.
+data Survey { plans: List<Plan> = [], refusals: Map<Int, Refusal> = Map() }
+
+fn Survey.best_for(self, clamps: Int) -> Plan? {
+  @plans.filter(plan => plan.clamp_count() <= clamps).min_by(plan => plan.layers)
+}
+
+// Covers each shop that has up to the job's number of clamps.
+fn survey(job: Job, curve: Wanted) -> Survey {
+  claim every plan in result.plans { makes_the_rib(job, plan) }
+
+  var found = Survey {}, search = Search { job, curve }
+  for clamps in reverse 0..=job.clamps {
+    plan = search.in_fewest_layers(clamps) catch refusal {
+      found.refusals[clamps] = refusal
+      continue
+    }
+
+    found.plans.push(plan)
+  }
+
+  found
+}
+
+// Most shops try the same numbers of layers, so each attempt is kept.
+type Search { job: Job, curve: Wanted, attempts: Map<Layers, Attempt> = Map() }
+  claim every layers, attempt in @attempts { is_sound(@job, layers, attempt) }
+
+// Doubles the layers until the strip survives, and then closes in on the fewest that do.
+fn Search.in_fewest_layers(edit self, clamps: Int) -> Plan {
+  claim identical(@job, old @job)
+  claim if succeeds { makes_the_rib(@job, result) }
+
+  most = wood.most_layers(@job.stock)
+  var too_few = 0, layers: Layers = 1
+  loop {
+    attempt = @attempt(layers)
+    var plan = attempt.plan_for(clamps) else {
+      if not attempt.breaks_with(clamps) or layers == most { fail attempt.refusal_for(clamps) }
+      too_few = layers
+      layers = min(2 * layers, most)
+      continue
+    }
+
+    while plan.layers - too_few > 1 {
+      middle = (too_few + plan.layers) / 2
+      plan = @attempt(middle).plan_for(clamps) else {
+        too_few = middle
+        continue
+      }
+    }
+
+    return plan
+  }
+}
+
+fn Search.attempt(edit self, layers: Layers) -> Attempt {
+  proved require layers == 1 or layers * @job.stock.thinnest_layer <= @job.stock.thickness
+
+  claim identical(@job, old @job) and is_sound(@job, layers, result)
+
+  if not @attempts.has(layers) { @attempts[layers] = attempt_with(@job, @curve, layers) }
+  @attempts[layers]
+}
+
+// The forms that were found for one number of layers, with the best first in each list.
+data Attempt {
+  plans: List<Plan> = [],
+  rejects: List<Reject> = [],
+  past_limit: Refusal? = none,  // It's there if the curve itself is too tight.
+}
+
+data Reject { clamps: Int, refusal: Refusal }
+
+spec fn is_sound(job: Job, layers: Layers, attempt: Attempt) -> Bool {
+  every plan in attempt.plans { makes_the_rib(job, plan) and plan.layers == layers }
+}
+
+fn Attempt.plan_for(self, clamps: Int) -> Plan? {
+  @plans.first_where(plan => plan.clamp_count() <= clamps)
+}
+
+fn Attempt.breaks_with(self, clamps: Int) -> Bool {
+  @past_limit is not none
+    or @rejects.any(reject => reject.clamps <= clamps and reject.refusal is :too_tight(_, _))
+}
+
+// If there's no fit for a curve that's past the limit, the limit is the reason to give.
+fn Attempt.refusal_for(self, clamps: Int) -> Refusal {
+  best = @rejects.first_where(reject => reject.clamps <= clamps)?.refusal else Refusal.not_held
+  if best is :not_held | :misses(_) { @past_limit else best } else { best }
+}
+
 // The hardest bend when the strip is clamped to every block. If the strip won't even rest there,
 // the form's own curve stands in for it.
 fn bend_to_follow(jig: Form) -> Bend {
@@ -99,34 +180,48 @@ fn bend_to_follow(jig: Form) -> Bend {
   jig.tightest_bend(trial.shape.line)
 }
 
-fn make_with(job: Job, curve: Wanted, layers: Layers) -> Plan {
+fn attempt_with(job: Job, curve: Wanted, layers: Layers) -> Attempt {
   proved require layers == 1 or layers * job.stock.thinnest_layer <= job.stock.thickness
 
-  claim if succeeds { keeps_the_rules(job, result) and result.layers == layers }
+  claim is_sound(job, layers, result)
 
-  jig = form.lay_out(job, curve, layers) else fail Refusal.not_held
+  var attempt = Attempt {}
+  jig = form.lay_out(job, curve, layers) else return attempt
   aim = Aim {
     tolerance: inches.to_float(job.tolerance),
     least_radius: wood.least_radius(job.stock, layers),
   }
 
-  // The search can ease a bend a little, as it should one that comes of rounded measurements. If it
-  // finds no fit for a curve that's past the limit, the limit is the reason to give.
+  // The search can ease a bend a little, as it should one that comes of rounded measurements.
   needed = bend_to_follow(jig)
-  if 2 * needed.radius < aim.least_radius { fail Refusal.too_tight(layers, needed) }
-  past_limit = if needed.radius < aim.least_radius {
-    Refusal.too_tight(layers, needed)
-  } else {
-    none
+  if needed.radius < aim.least_radius { attempt.past_limit = Refusal.too_tight(layers, needed) }
+  if 2 * needed.radius < aim.least_radius { return attempt }
+
+  for trial in clamping.options(jig, aim) {
+    plan = checked_plan(job, curve, layers, jig, trial) catch refusal {
+      attempt.rejects.push(Reject { clamps: strip.clamp_count(trial.blocks), refusal })
+      continue
+    }
+
+    attempt.plans.push(plan)
   }
 
-  trial = clamping.place(jig, job.clamps, aim) else fail (past_limit else Refusal.not_held)
+  attempt
+}
+
+fn checked_plan(job: Job, curve: Wanted, layers: Layers, jig: Form, trial: Trial) -> Plan {
+  proved require layers == 1 or layers * job.stock.thinnest_layer <= job.stock.thickness
+
+  claim if succeeds { makes_the_rib(job, result) and result.layers == layers }
+
   worst_miss = trial.worst_miss()
-  if not (worst_miss <= aim.tolerance) { fail (past_limit else Refusal.misses(worst_miss)) }
+  if not (worst_miss <= inches.to_float(job.tolerance)) { fail Refusal.misses(worst_miss) }
 
   line = trial.shape.line
   tightest = jig.tightest_bend(line)
-  if tightest.radius < aim.least_radius { fail Refusal.too_tight(layers, tightest) }
+  if tightest.radius < wood.least_radius(job.stock, layers) {
+    fail Refusal.too_tight(layers, tightest)
+  }
 
   positions = block_positions(jig, trial)
   if collides(line, jig.thickness, positions) { fail Refusal.collides }
