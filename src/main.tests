@@ -99,3 +99,18 @@ test "spare clamps buy a closer rib" with scenarios {
     expect run_dory(["clamps {clamps}"]).stdout.contains("ends within {miss} in of the curve")
   })
 }
+
+test "a refusal names the fewest clamps that get a plan" with scenarios {
+  set_time_limit(120s)
+  (first, second) = each(
+    ("blocks 12", "tolerance 1/8"),
+    ("blocks 6", "tolerance 1/16"),
+    ("tightest-radius 14-1/2", "thinnest-layer 5/8"),
+  )
+
+  with_tool(() => {
+    result = run_dory([first, second, "clamps 1"])
+    expect result.exit_code == 1 and result.stdout == ""
+    expect result.stderr.ends_with(" It can be done with 2 clamps.\n")
+  })
+}
