@@ -69,6 +69,14 @@ pub proof fn more_clamps_never_hurt(job: Job, more: Size) {
   }
 }
 
+// A shop gets a plan just when it has the number of clamps that a refusal names, or more.
+pub proof fn advice_is_true(job: Job, clamps: Size) {
+  claim if make(job) fails {
+    (make(Job { ..job, clamps }) succeeds)
+      == (clamps_that_would_do(job) is some(fewest) and clamps >= fewest)
+  }
+}
+
 // For a job that was refused, a larger number of clamps with which it gets a plan, if there is one.
 pub fn clamps_that_would_do(job: Job) -> Int? {
   if job.clamps >= job.blocks { return none }

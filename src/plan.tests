@@ -132,14 +132,18 @@ fn marginal_job(seed: u16) -> Job {
 test "the answers for every size of shop agree" (seed: u16) {
   set_time_limit(120s)
   job = marginal_job(seed)
-  var layers_so_far: Layers? = none
+  var layers_so_far: Layers? = none, first_with_plan: Int? = none, advice = List<Int?>()
   for clamps in 1..=job.blocks {
     plan = make(Job { ..job, clamps }) catch _ {
       expect layers_so_far is none
+      advice.push(clamps_that_would_do(Job { ..job, clamps }))
       continue
     }
 
     if layers_so_far is some(layers) { expect plan.layers <= layers }
     layers_so_far = plan.layers
+    if first_with_plan is none { first_with_plan = clamps }
   }
+
+  for named in advice { expect named == first_with_plan }
 }
