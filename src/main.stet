@@ -53,9 +53,9 @@ fn main() -> u8 {
     return stop(bad_input, "line {line}: {mistake.message}")
   }
 
-  made = plan.make(wanted) catch refusal {
-    advice = report.advice_text(refusal, plan.clamps_that_would_do(wanted))
-    return stop(refused, "refused: {report.refusal_text(wanted, refusal)}{advice}")
+  made = plan.make(wanted) catch e {
+    advice = report.advice_text(e.reason, e.clamps_that_would_do)
+    return stop(refused, "refused: {report.refusal_text(wanted, e.reason)}{advice}")
   }
 
   io.with_stdout(add => add(report.plan_text(wanted, made))) catch e {

@@ -40,6 +40,9 @@ pub type Refusal =
   | collides
   | misses(by: F64)
 
+// The number is the fewest with which the job gets a plan, or none if no number does.
+pub data Refused { reason: Refusal, clamps_that_would_do: Int? }
+
 // What a builder is promised of every plan.
 pub spec fn keeps_the_rules(job: Job, plan: Plan) -> Bool {
   plan.stations.count(station => station.role is :clamped(_)) <= job.clamps
@@ -55,9 +58,13 @@ spec fn makes_the_rib(job: Job, plan: Plan) -> Bool {
 pub fn make(job: Job) -> Plan {
   claim if succeeds { keeps_the_rules(job, result) }
 
-  curve = wanted.through(job.points, job.outside) else fail Refusal.no_curve
+  curve = wanted.through(job.points, job.outside)
+    else fail Refused { reason: :no_curve, clamps_that_would_do: none }
   found = survey(Job { ..job, clamps: job.blocks }, curve)
-  found.best_for(job.clamps) else fail found.refusals[min(job.clamps, job.blocks)]
+  found.best_for(job.clamps) else fail Refused {
+    reason: found.refusals[min(job.clamps, job.blocks)],
+    clamps_that_would_do: found.fewest_clamps(),
+  }
 }
 
 // A shop can always leave clamps on the shelf.
@@ -71,21 +78,15 @@ pub proof fn more_clamps_never_hurt(job: Job, more: Size) {
 
 // A shop gets a plan just when it has the number of clamps that a refusal names, or more.
 pub proof fn advice_is_true(job: Job, clamps: Size) {
-  claim if make(job) fails {
-    (make(Job { ..job, clamps }) succeeds)
-      == (clamps_that_would_do(job) is some(fewest) and clamps >= fewest)
+  claim if make(job) fails Refused { clamps_that_would_do, .. } {
+    if make(Job { ..job, clamps }) returns _ {
+      clamps_that_would_do is some(fewest) and clamps >= fewest
+    }
   }
-}
 
-// For a job that was refused, a larger number of clamps with which it gets a plan, if there is one.
-pub fn clamps_that_would_do(job: Job) -> Int? {
-  if job.clamps >= job.blocks { return none }
-  with_plenty = make(Job { ..job, clamps: job.blocks }) catch _ { return none }
-  needed = max(with_plenty.clamp_count(), job.clamps + 1)
-
-  // The search takes another path with fewer clamps, so the advice is tried before it's given.
-  _ = make(Job { ..job, clamps: needed }) catch _ { return job.blocks }
-  needed
+  claim if make(job) fails Refused { clamps_that_would_do: some(fewest), .. } {
+    if clamps >= fewest { make(Job { ..job, clamps }) succeeds }
+  }
 }
 
 // What the search comes to for each number of clamps. The plans of larger shops come first.
@@ -94,6 +95,8 @@ data Survey { plans: List<Plan> = [], refusals: Map<Int, Refusal> = Map() }
 fn Survey.best_for(self, clamps: Int) -> Plan? {
   @plans.filter(plan => plan.clamp_count() <= clamps).min_by(plan => plan.layers)
 }
+
+fn Survey.fewest_clamps(self) -> Int? { @plans.map(plan => plan.clamp_count()).min() }
 
 // Covers each shop that has up to the job's number of clamps.
 fn survey(job: Job, curve: Wanted) -> Survey {

@@ -31,18 +31,24 @@ test "a straight rib needs no clamps and no force" {
 }
 
 test "too few clamps are refused" {
-  expect make(job_for(arc(20.0, 120.0, 12), clamps: 1)) fails :not_held
-  expect make(job_for(arc(20.0, 120.0, 12), clamps: 2)) fails :misses(_)
+  expect make(job_for(arc(20.0, 120.0, 12), clamps: 1)) fails Refused { reason: :not_held, .. }
+  expect make(job_for(arc(20.0, 120.0, 12), clamps: 2)) fails Refused { reason: :misses(_), .. }
 }
 
 test "a shop with too few clamps is told how many would do" {
-  expect clamps_that_would_do(job_for(arc(20.0, 120.0, 12), clamps: each(0, 2))) == 3
-  expect clamps_that_would_do(Job { ..job_for(wineglass(20), clamps: each(2, 5)), blocks: 5 })
-    is none
+  expect make(job_for(arc(20.0, 120.0, 12), clamps: each(0, 2))) fails Refused {
+    clamps_that_would_do: some(3),
+    ..,
+  }
+
+  expect make(Job { ..job_for(wineglass(20), clamps: each(2, 5)), blocks: 5 }) fails Refused {
+    clamps_that_would_do: none,
+    ..,
+  }
 }
 
 test "too few blocks for the curve are refused" {
-  expect make(Job { ..job_for(wineglass(20)), blocks: 5 }) fails :misses(_)
+  expect make(Job { ..job_for(wineglass(20)), blocks: 5 }) fails Refused { reason: :misses(_), .. }
 }
 
 // The form's inside radius is 15.6 for a solid strip, 18.6 for two layers, and nearly 19.6 for six.
@@ -55,11 +61,11 @@ test "a strip that would break is replaced by the fewest layers that won't" {
 
 test "a strip is refused if its layers would be too thin to cut" {
   job = with_limit(job_for(arc(20.375, 120.0, 12)), 118_000_000)
-  expect make(job) fails :too_tight(6, _)
+  expect make(job) fails Refused { reason: :too_tight(6, _), .. }
   expect make(Job {
     ..job,
     stock: Stock { ..job.stock, thinnest_layer: 1_000_000 },
-  }) fails :too_tight(1, _)
+  }) fails Refused { reason: :too_tight(1, _), .. }
 
   expect make(Job { ..job, stock: Stock { ..job.stock, thinnest_layer: 1 } }).layers == 7
 }
@@ -70,8 +76,7 @@ test "layers are used when a shortage of clamps makes the strip bend harder" {
   expect make(Job { ..job, clamps: 2 }).layers == 2
 
   solid_only = Job { ..job, clamps: 2, stock: Stock { ..job.stock, thinnest_layer: 750_000 } }
-  expect make(solid_only) fails :too_tight(1, _)
-  expect clamps_that_would_do(solid_only) is some(clamps) and clamps > 2
+  expect make(solid_only) fails Refused { reason: :too_tight(1, _), clamps_that_would_do: some(5) }
 }
 
 // The true curve's form is within the limit, but one through every rounded point isn't.
@@ -94,11 +99,14 @@ test "points that were rounded to sixteenths don't force layers" {
 
 test "a curve that's tighter than the strip is thick is refused" {
   job = job_for(arc(each(0.7, 0.3, 0.01), 90.0, 6))
-  expect make(Job { ..job, stock: Stock { ..job.stock, thinnest_layer: 1 } }) fails :too_tight(_, _)
+  expect make(Job { ..job, stock: Stock { ..job.stock, thinnest_layer: 1 } }) fails Refused {
+    reason: :too_tight(_, _),
+    ..,
+  }
 }
 
 test "a form that would curl into itself is refused" {
-  expect make(job_for(arc(20.0, 290.0, 24))) fails :collides
+  expect make(job_for(arc(20.0, 290.0, 24))) fails Refused { reason: :collides, .. }
 }
 
 test "a block in the path of another part of the strip is a collision" {
@@ -108,7 +116,10 @@ test "a block in the path of another part of the strip is a collision" {
 }
 
 test "points that double back are refused" {
-  expect make(job_for([vec2(0.0, 0.0), vec2(9.0, 0.0), vec2(0.0, 0.0)])) fails :no_curve
+  expect make(job_for([vec2(0.0, 0.0), vec2(9.0, 0.0), vec2(0.0, 0.0)])) fails Refused {
+    reason: :no_curve,
+    ..,
+  }
 }
 
 // A rib with a turn at the bilge, whose bending limit and tolerance are near what its form can
@@ -134,9 +145,9 @@ test "the answers for every size of shop agree" (seed: u16) {
   job = marginal_job(seed)
   var layers_so_far: Layers? = none, first_with_plan: Int? = none, advice = List<Int?>()
   for clamps in 1..=job.blocks {
-    plan = make(Job { ..job, clamps }) catch _ {
+    plan = make(Job { ..job, clamps }) catch refused {
       expect layers_so_far is none
-      advice.push(clamps_that_would_do(Job { ..job, clamps }))
+      advice.push(refused.clamps_that_would_do)
       continue
     }
 

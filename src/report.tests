@@ -109,6 +109,6 @@ test "any job gets a plan or a refusal, with real numbers in it" (
     tolerance: sizes[6].length,
   }
 
-  text = plan_text(job, plan.make(job)) catch refusal { refusal_text(job, refusal) }
+  text = plan_text(job, plan.make(job)) catch e { refusal_text(job, e.reason) }
   expect not text.contains("NaN") and not text.lower_ascii().contains("inf")
 }
