@@ -14,6 +14,9 @@ None.
 5. When the clamps come off, the rib springs back to the curve I asked for, within my tolerance, or
    I'm told that it can't be done.
 6. The forces are those of a real strip at rest on those blocks, however far it's bent.
+7. Owning more clamps never costs me a plan, or another layer.
+8. What a refusal says about clamps is true, and the number that it names is the fewest that gets a
+   plan, in any number of layers. It names none only when no number gets a plan.
 
 ## Other rules
 
@@ -39,7 +42,10 @@ None.
 - Layers are only used because of the bending limit, which covers the overhangs too. The plan has the
   fewest that the search can make work.
 - A block that the strip touches with no force, as on a straight rib, isn't idle.
-- A refusal names a number of clamps that would get a plan, if there is one. It may not be the least.
+- A shop may have any plan that the search finds for any shop, if it owns the clamps that the plan
+  takes. It gets the one with the fewest layers. Among those, one that's within half the tolerance and
+  stays near its blocks comes first, and then the closest rib.
 - Forces, gaps, the miss and the strip's length are rounded up, and the tightest radius down.
 - Lengths are read to a millionth of an inch, and may be up to a million inches. A form has at most
   100 blocks, since the search's time grows steeply with them.
+- A usual job takes about a second at most, and one with 100 blocks about a minute at most.

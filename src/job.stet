@@ -2,7 +2,7 @@
 import ./inches { Distance, Length }
 
 // A form needs a block under each overhang and three under the rib. The upper limit keeps the
-// search for the clamps' places to under a minute.
+// search for the clamps' places to about a minute at most.
 pub type BlockCount = Int where 5 <= it <= 100
 pub type Psi = Int where it >= 1
 
