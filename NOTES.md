@@ -43,8 +43,9 @@ None.
   fewest that the search can make work.
 - A block that the strip touches with no force, as on a straight rib, isn't idle.
 - A shop may have any plan that the search finds for any shop, if it owns the clamps that the plan
-  takes. It gets the one with the fewest layers. Among those, one that's within half the tolerance and
-  stays near its blocks comes first, and then the closest rib.
+  takes. It gets the one with the fewest layers, and then the closest rib. But if the shop has enough
+  clamps for a rib within half the tolerance that stays near its blocks, a strip that stands far off
+  them is only chosen if it takes more clamps than that, and is closer.
 - Forces, gaps, the miss and the strip's length are rounded up, and the tightest radius down.
 - Lengths are read to a millionth of an inch, and may be up to a million inches. A form has at most
   100 blocks, since the search's time grows steeply with them.

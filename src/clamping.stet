@@ -35,10 +35,17 @@ fn follows_form(form: Form, trial: Trial) -> Bool {
 }
 
 // Lower is better. Within a grade, that's the closer rib, or the easier bend if both are too tight.
-fn Aim.rank(self, form: Form, trial: Trial) -> (Int, F64) {
+//
+// A passable form mustn't win by saving clamps. But if it takes more than a good one would, those
+// are spare clamps, which may buy a closer rib.
+fn Aim.rank(self, form: Form, trial: Trial, fewest_if_good: Int?) -> (Int, F64) {
+  uses_spares = fewest_if_good is some(fewest) and clamp_count(trial.blocks) > fewest
   grade = @grade(form, trial)
-  if grade != :too_tight { return (Int(grade), trial.worst_miss()) }
-  (Int(grade), -inches.to_float(form.tightest_bend(trial.shape.line).radius))
+  match grade {
+    :passable if uses_spares => (Int(Grade.good), trial.worst_miss())
+    :too_tight => (Int(grade), -inches.to_float(form.tightest_bend(trial.shape.line).radius))
+    else => (Int(grade), trial.worst_miss())
+  }
 }
 
 // A small gain doesn't count, so that the search ends soon.
@@ -54,8 +61,11 @@ fn Aim.prefers(self, form: Form, trial: Trial, over: Trial) -> Bool {
 // if it finds no way to hold the strip.
 pub fn options(form: Form, aim: Aim) -> List<Trial> {
   rungs = ladder(form, aim)
-  found = parallel.filled_by(rungs.size, at => options_from(form, rungs, at, aim))
-  found.flat_map(trials => trials).sorted_by(trial => aim.rank(form, trial))
+  by_rung = parallel.filled_by(rungs.size, at => options_from(form, rungs, at, aim))
+  found = by_rung.flat_map(trials => trials)
+  good = found.filter(trial => aim.grade(form, trial) == :good)
+  fewest_if_good = good.map(trial => clamp_count(trial.blocks)).min()
+  found.sorted_by(trial => aim.rank(form, trial, fewest_if_good))
 }
 
 fn ladder(form: Form, aim: Aim) -> List<Trial> {

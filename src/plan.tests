@@ -1,7 +1,7 @@
 import random
 import vectors { vec2 }
 import ./helpers { arc, form_for, is_within_percent, job_for, wineglass }
-import ./job { Stock }
+import ./job { Stock, TestPiece }
 
 fn with_limit(job: Job, tightest_radius: inches.Length) -> Job {
   Job { ..job, stock: Stock { ..job.stock, tightest_radius } }
@@ -79,6 +79,13 @@ test "layers are used when a shortage of clamps makes the strip bend harder" {
   expect make(solid_only) fails Refused { reason: :too_tight(1, _), clamps_that_would_do: some(5) }
 }
 
+fn in_sixteenths(pairs: Str) -> List<Point> {
+  pairs.words().map(pair => {
+    numbers = pair.split(',').map(number => number.to_float() else panic("not a number"))
+    vec2(numbers[0] / 16.0, numbers[1] / 16.0)
+  })
+}
+
 // The true curve's form is within the limit, but one through every rounded point isn't.
 test "points that were rounded to sixteenths don't force layers" {
   sixteenths = """
@@ -86,15 +93,23 @@ test "points that were rounded to sixteenths don't force layers" {
     444,68 471,81 497,97 521,115 543,135 563,157 581,182 596,208 608,235 617,264 625,293 630,323
     634,353 636,383 637,413
     """
-  line = sixteenths.words().map(pair => {
-    numbers = pair.split(',').map(number => number.to_float() else panic("not a number"))
-    vec2(numbers[0] / 16.0, numbers[1] / 16.0)
-  })
-
-  plain = with_limit(job_for(line, clamps: 7), 12_600_000)
+  plain = with_limit(job_for(in_sixteenths(sixteenths), clamps: 7), 12_600_000)
   job = Job { ..plain, stock: Stock { ..plain.stock, thickness: 920_000 } }
   expect bend_to_follow(form_for(job)).radius < 12_600_000
   expect make(job).layers == 1
+}
+
+test "spare clamps buy a closer rib, even if one block then stands well clear" {
+  sixteenths = """
+    0,0 32,0 64,2 96,6 127,11 159,17 190,25 220,34 251,43 282,52 313,61 343,70 375,77 406,82 438,84
+    470,81 501,74 531,62 559,47 585,29 611,9
+    """
+  plain = job_for(in_sixteenths(sixteenths))
+  test_piece = TestPiece { bent: 10_000_000, relaxed: 13_602_600 }
+  stock = Stock { ..plain.stock, thickness: 608_100, tightest_radius: 8_966_300, test_piece }
+  job = Job { ..plain, stock, blocks: 12 }
+  expect make(Job { ..job, clamps: 3 }).worst_miss.is_near(0.049, 0.001)
+  expect make(Job { ..job, clamps: 5 }).worst_miss.is_near(0.035, 0.001)
 }
 
 test "a curve that's tighter than the strip is thick is refused" {
