@@ -152,26 +152,23 @@ fn Bench.balance(self, take pose: Pose, touches: [Bool]) -> Pose {
   panic("the model's strip didn't settle")
 }
 
-// A rough path past the pegs, at their guessed gaps.
+// A rough path past the pegs, which runs straight from each one's guessed gap to the next's.
 fn Bench.first_guess(self) -> Pose {
-  last = @pegs.size - 1
-  var path = @pegs.map(peg => peg.position), angles = List<F64>()
-  for _ in 0..3 {
-    angles = [angle_of(path[1] - path[0])]
-    for at in 1..=last {
-      across = path[min(at + 1, last)] - path[at - 1]
-      angles.push(angles[at - 1] + angle_of(across.rotate(heading(-angles[at - 1]))))
-    }
-
-    path = List.filled_by(@pegs.size, at => {
-      @pegs[at].position + heading(angles[at]).perpendicular().scale(@pegs[at].gap)
-    })
+  var angles = List<F64>(), lengths = List<F64>()
+  for at in 1..@pegs.size {
+    across = @pegs[at].position - @pegs[at - 1].position
+    rise = @pegs[at].gap - @pegs[at - 1].gap
+    length = max(across.length_squared() - rise * rise, 1e-6).sqrt()
+    before = angles.last() else 0.0
+    angles.push(before + angle_of(across.rotate(heading(rise.atan2(length) - before))))
+    lengths.push(length)
   }
 
   @pose(List.filled_by(@pegs.size, at => {
-    (before, after) = (max(at - 1, 0), min(at + 1, last))
-    curvature = (angles[after] - angles[before]) / (path[after] - path[before]).length()
-    Section { gap: @pegs[at].gap, angle: angles[at], curvature, shear: 0.0 }
+    (before, after) = (max(at - 1, 0), min(at, angles.size - 1))
+    curvature = 2.0 * (angles[after] - angles[before]) / (lengths[before] + lengths[after])
+    angle = angles[before] + curvature * lengths[before] / 2.0
+    Section { gap: @pegs[at].gap, angle, curvature, shear: 0.0 }
   }))
 }
 

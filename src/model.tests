@@ -2,12 +2,10 @@
 //
 // The model builds the form from a plan's positions, and rests a strip on it. Then it relaxes that
 // strip, and compares it with the true curve that the job's points were measured from.
-import random
-import vectors { vec2 }
-import ./bench { Bench, Peg, Spot, Step, marks, marks_per_inch }
-import ./helpers { measured }
-import ./inches { at_most, to_float }
-import ./job { Job, Stock, TestPiece }
+import ./bench { Bench, Peg, Spot }
+import ./drawn { Drawn, usual_job, varied_job }
+import ./inches { to_float }
+import ./job { Job, Stock }
 import ./plan { Plan, Station }
 
 fn outward_force(station: Station) -> F64 {
@@ -65,48 +63,55 @@ fn check_plan(job: Job, made: Plan, truth: [Spot]) {
   expect made.worst_miss <= to_float(job.tolerance)
 }
 
-// A rib of 3 to 5 feet, with a steady sweep, a hard turn at the bilge, and often a hollow.
-fn random_rib(edit rng: random.Rng) -> List<Spot> {
-  inches = 2 * rng.between(18, 30)
-  sweep = 0.02 * rng.float()
-  (bilge, bilge_at) = (0.05 + 0.07 * rng.float(), F64(inches) * (0.4 + 0.4 * rng.float()))
-  hollow = if rng.chance(0.5) { 0.05 * rng.float() } else { 0.0 }
-  steps = List.filled_by(inches * 50 + 1, step => {
-    along = F64(step) / 50.0
-    Step {
-      length: 0.02,
-      curvature: hollow * bell(along - 6.0) - bilge * bell(along - bilge_at) - sweep,
-    }
-  })
-
-  marks(steps, 0.0, inches * marks_per_inch + 1)
-}
-
-fn bell(distance: F64) -> F64 { (-(distance / 7.0).powi(2)).exp() }
-
 test "a plan does what it says" (seed: u16) {
   set_time_limit(120s)
-  var rng = random.new(seed)
-  truth = random_rib(edit rng)
-  stock = Stock {
-    width: at_most(0.75 + rng.float()),
-    thickness: at_most(0.5 + 0.5 * rng.float()),
-    tightest_radius: at_most(2.0 + 10.0 * rng.float()),
-    thinnest_layer: 125_000,
-    test_piece: TestPiece { bent: 10_000_000, relaxed: at_most(10.0 + 4.0 * rng.float()) },
+  Drawn { job, truth } = usual_job(seed)
+  check_plan(job, plan.make(job), truth)
+}
+
+// A shop that's refused buys the clamps that it's told to. Those plans have none to spare, so their
+// strips stand furthest off their blocks.
+fn with_enough_clamps(job: Job) -> (Job, Plan)? {
+  made = plan.make(job) catch refused {
+    larger = Job { ..job, clamps: try refused.clamps_that_would_do }
+    return (larger, plan.make(larger))
   }
 
-  // The points are 2 apart, and half of the time they're drawn as a mirror image.
-  flip = if rng.chance(0.5) { -1.0 } else { 1.0 }
-  points = truth.chunks(2 * marks_per_inch).map(chunk => vec2(chunk[0].x, flip * chunk[0].y))
-  outside: job.Side = if flip > 0.0 { :left } else { :right }
-  order = Job {
-    stock,
-    points: measured(points),
-    outside,
-    clamps: rng.between(5, 8),
-    blocks: rng.between(11, 14),
-  }
+  (job, made)
+}
 
-  check_plan(order, plan.make(order), truth)
+test "so does one for any rib, shop and settings" (seed: u16) {
+  set_time_limit(120s)
+  order = varied_job(seed, most_blocks: 16)
+  (job, made) = with_enough_clamps(order.job) else return
+  check_plan(job, made, order.truth)
+}
+
+// The drawn test passes over a job that's refused, so these make sure of a plan of each odd kind.
+fn checked_example(seed: u16) -> Plan {
+  order = varied_job(seed, most_blocks: 30)
+  (job, made) = with_enough_clamps(order.job) else panic("the job was refused")
+  check_plan(job, made, order.truth)
+  made
+}
+
+fn is_far_off(station: Station) -> Bool { station.role is :idle(gap) and gap > 1.0 }
+
+test "two clamps, and a strip that ends in a long free tail" {
+  set_time_limit(120s)
+  made = checked_example(355)
+  expect made.clamp_count() == 2 and made.stations.last_items(5).all(is_far_off)
+}
+
+test "two clamps, and a strip that stands far off the block where the rib begins" {
+  set_time_limit(120s)
+  made = checked_example(238)
+  expect made.clamp_count() == 2 and made.stations.first_items(5).all(is_far_off)
+}
+
+test "three clamps, and a whole rib that's bent mostly in the open" {
+  set_time_limit(120s)
+  made = checked_example(423)
+  expect made.clamp_count() == 3 and made.rib_length > 110.0
+  expect made.stations.count(is_far_off) == 14
 }

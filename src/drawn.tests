@@ -1,0 +1,85 @@
+// Draws jobs at random, along with the true curves that their points were measured from.
+import random
+import vectors { vec2 }
+import ./bench { Spot, Step, marks, marks_per_inch }
+import ./helpers { measured }
+import ./inches { at_most }
+import ./job { Job, Side, Stock, TestPiece }
+
+// A half rib runs from the keel to the sheer, and a whole one from sheer to sheer.
+type Rib = half | whole | wall_sided
+
+pub data Drawn { job: Job, truth: List<Spot> }
+
+fn bell(distance: F64) -> F64 { (-(distance / 7.0).powi(2)).exp() }
+
+// Each side is 3 to 5 feet, with a steady sweep, a hard turn at the bilge, and often a hollow. A
+// wall-sided one is straight above its bilge, where the strip may need no blocks at all.
+fn true_curve(edit rng: random.Rng, rib: Rib) -> List<Spot> {
+  side = 2 * rng.between(18, 30)
+  (sweep, bilge, bilge_at) = match rib {
+    :half => (0.02 * rng.float(), 0.05 + 0.07 * rng.float(), 0.4 + 0.4 * rng.float())
+    :whole => (0.01 * rng.float(), 0.04 + 0.05 * rng.float(), 0.4 + 0.4 * rng.float())
+    :wall_sided => (0.0, 0.03 + 0.07 * rng.float(), 0.15 + 0.2 * rng.float())
+  }
+
+  hollow = if rib != :wall_sided and rng.chance(0.5) { 0.05 * rng.float() } else { 0.0 }
+  (inches, keel) = if rib == :whole { (2 * side, F64(side)) } else { (side, 0.0) }
+  steps = List.filled_by(inches * 50 + 1, step => {
+    along = (F64(step) / 50.0 - keel).abs()
+    from_hollow = if rib == :whole { along } else { along - 6.0 }
+    turn = bilge * bell(along - bilge_at * F64(side))
+    Step { length: 0.02, curvature: hollow * bell(from_hollow) - turn - sweep }
+  })
+
+  marks(steps, 0.0, inches * marks_per_inch + 1)
+}
+
+fn job_with_defaults(edit rng: random.Rng, rib: Rib) -> Drawn {
+  truth = true_curve(edit rng, rib)
+  stock = Stock {
+    width: at_most(0.75 + rng.float()),
+    thickness: at_most(0.5 + 0.5 * rng.float()),
+    tightest_radius: at_most(2.0 + 10.0 * rng.float()),
+    thinnest_layer: 125_000,
+    test_piece: TestPiece { bent: 10_000_000, relaxed: at_most(10.0 + 4.0 * rng.float()) },
+  }
+
+  // The points are 2 apart, and half of the time they're drawn as a mirror image.
+  flip = if rng.chance(0.5) { -1.0 } else { 1.0 }
+  points = truth.chunks(2 * marks_per_inch).map(chunk => vec2(chunk[0].x, flip * chunk[0].y))
+  outside: Side = if flip > 0.0 { :left } else { :right }
+  job = Job {
+    stock,
+    points: measured(points),
+    outside,
+    clamps: rng.between(5, 8),
+    blocks: rng.between(11, 14),
+  }
+
+  Drawn { job, truth }
+}
+
+// A half rib in a shop with enough clamps for it.
+pub fn usual_job(seed: u16) -> Drawn {
+  var rng = random.new(seed)
+  job_with_defaults(edit rng, :half)
+}
+
+// Any kind of rib, with none of the optional settings at its default, in a shop that's often short
+// of clamps. Some can't be done.
+pub fn varied_job(seed: u16, most_blocks: Int) -> Drawn {
+  var rng = random.new(seed)
+  rib = Rib.all[rng.below(Rib.all.size)]
+  Drawn { job, truth } = job_with_defaults(edit rng, rib)
+  varied = Job {
+    ..job,
+    stock: Stock { ..job.stock, modulus: rng.between(100_000, 1_800_000) },
+    clamps: if rng.chance(0.6) { rng.between(2, 3) } else { rng.between(4, 12) },
+    blocks: rng.between(7, most_blocks),
+    overhang: at_most(0.25 * 2.0.pow(7.0 * rng.float())),
+    tolerance: at_most(0.5 / 2.0.pow(7.0 * rng.float())),
+  }
+
+  Drawn { job: varied, truth }
+}
