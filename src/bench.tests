@@ -198,6 +198,25 @@ pub fn Bench.rest(self) -> Rest {
   panic("the model's strip found no pegs to rest on")
 }
 
+// The hardest bend in the half of each span that's nearer to this peg.
+pub fn Rest.most_curvature_near(self, peg: Int) -> F64 {
+  var steps = List<Step>()
+  if peg > 0 { steps.extend(@spans[peg - 1][steps_per_span / 2 - 1..]) }
+  if peg < @spans.size { steps.extend(@spans[peg][..steps_per_span / 2 + 1]) }
+  steps.map(step => step.curvature.abs()).max() else panic("no steps")
+}
+
+// The length of the face that's `to_face` to the left of the steps.
+fn face_length(steps: [Step], to_face: F64) -> F64 {
+  steps.sum(step => step.length * (1.0 - step.curvature * to_face))
+}
+
+// From the first peg to the last.
+pub fn Bench.longer_face(self, rest: Rest) -> F64 {
+  steps = rest.spans.flat_map(span => span)
+  max(face_length(steps, @thickness / 2.0), face_length(steps, -@thickness / 2.0))
+}
+
 pub const marks_per_inch = 8
 
 // Follows the steps, and marks the face that's `to_face` to their left, at even distances along it.

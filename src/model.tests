@@ -1,12 +1,15 @@
 // Checks whole plans against the model in bench.tests.
 //
 // The model builds the form from a plan's positions, and rests a strip on it. Then it relaxes that
-// strip, and compares it with the true curve that the job's points were measured from.
-import ./bench { Bench, Peg, Spot }
+// strip, and compares it with the true curve that the job's points were measured from. It does so
+// once from the plan's exact data, and once from the text that the builder is given.
+import ./bench { Bench, Peg, Spot, marks_per_inch }
 import ./drawn { Drawn, usual_job, varied_job }
 import ./inches { to_float }
 import ./job { Job, Stock }
 import ./plan { Plan, Station }
+import ./printout
+import ./report
 
 fn outward_force(station: Station) -> F64 {
   match station.role {
@@ -36,7 +39,7 @@ fn kept_share(stock: Stock, layers: Int) -> F64 {
   1.0 - opened / (to_float(piece.relaxed) + to_float(stock.thickness) / 2.0) / F64(layers * layers)
 }
 
-fn check_plan(job: Job, made: Plan, truth: [Spot]) {
+fn check_data(job: Job, made: Plan, truth: [Spot]) {
   stock = job.stock
   expect made.stations.size == job.blocks
   expect made.stations.count(station => station.role is :clamped(_)) <= job.clamps
@@ -63,6 +66,49 @@ fn check_plan(job: Job, made: Plan, truth: [Spot]) {
   expect made.worst_miss <= to_float(job.tolerance)
 }
 
+// The margins allow for the printed numbers' rounding, and for the two solvers' finite steps.
+fn check_text(job: Job, text: Str, truth: [Spot]) {
+  stock = job.stock
+  sheet = printout.read(text)
+  form = sheet.built()
+  expect sheet.rows.size == job.blocks and sheet.modulus == F64(stock.modulus else 300_000)
+  expect sheet.width == to_float(stock.width)
+  expect form.thickness.is_near(to_float(stock.thickness), 1e-5)
+  expect sheet.layers == 1 or sheet.layer_thickness >= to_float(stock.thinnest_layer)
+  expect sheet.clamped.size == sheet.clamps_taken and sheet.clamps_taken <= job.clamps
+  if job.outside is some(side) { expect sheet.outside == side.name }
+
+  rest = form.rest()
+  largest = rest.forces.map(force => force.abs()).max() else panic("no forces")
+  for at, row in sheet.rows {
+    expect sheet.clamped.has(at) == (row.pull is not none)
+    expect sheet.idle.has(at) == (row.gap is not none)
+    expect rest.forces[at].is_near(row.outward_force(), 0.1 + 0.06 * largest)
+    gap = row.gap else 0.0
+    expect rest.gaps[at].is_near(gap, 0.006 + 0.02 * gap)
+  }
+
+  radius = 1.0 / rest.most_curvature - form.thickness / 2.0
+  limit = to_float(stock.tightest_radius) / F64(sheet.layers)
+  expect radius.is_near(sheet.radius, 0.02 * radius) and sheet.limit.is_near(limit, 1e-6)
+  expect radius >= 0.998 * limit
+  expect rest.most_curvature_near(sheet.tightest_block) >= 0.98 * rest.most_curvature
+
+  share = kept_share(stock, sheet.layers)
+  miss = form.miss(rest, share, truth)
+  expect sheet.kept_percent.is_near(100.0 * share, 0.051) and sheet.mark_block == 1
+  expect sheet.rib_length.is_near(F64(truth.size - 1) / F64(marks_per_inch), 0.011)
+  expect miss.is_near(sheet.miss, 0.006)
+  expect miss <= 1.02 * to_float(job.tolerance)
+
+  expect sheet.strip_length.is_near(form.longer_face(rest) + 0.05, 0.06)
+}
+
+fn check_plan(job: Job, made: Plan, truth: [Spot]) {
+  check_data(job, made, truth)
+  check_text(job, report.plan_text(job, made), truth)
+}
+
 test "a plan does what it says" (seed: u16) {
   set_time_limit(120s)
   Drawn { job, truth } = usual_job(seed)
@@ -84,14 +130,14 @@ test "so does one for any rib, shop and settings" (seed: u16) {
   set_time_limit(120s)
   order = varied_job(seed, most_blocks: 16)
   (job, made) = with_enough_clamps(order.job) else return
-  check_plan(job, made, order.truth)
+  check_data(job, made, order.truth)
 }
 
 // The drawn test passes over a job that's refused, so these make sure of a plan of each odd kind.
 fn checked_example(seed: u16) -> Plan {
   order = varied_job(seed, most_blocks: 30)
   (job, made) = with_enough_clamps(order.job) else panic("the job was refused")
-  check_plan(job, made, order.truth)
+  check_data(job, made, order.truth)
   made
 }
 
