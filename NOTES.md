@@ -46,6 +46,8 @@ None.
   takes. It gets the one with the fewest layers, and then the closest rib. But if the shop has enough
   clamps for a rib within half the tolerance that stays near its blocks, a strip that stands far off
   them is only chosen if it takes more clamps than that, and is closer.
+- The rib may run on, straight, past the last block, most often with a short overhang. The strip's
+  length then goes to the rib's end, and the plan says so.
 - Forces, gaps, the miss and the strip's length are rounded up, and the tightest radius down.
 - Lengths are read to a millionth of an inch, and may be up to a million inches. A form has at most
   100 blocks, since the search's time grows steeply with them.

@@ -217,6 +217,18 @@ pub fn Bench.longer_face(self, rest: Rest) -> F64 {
   max(face_length(steps, @thickness / 2.0), face_length(steps, -@thickness / 2.0))
 }
 
+// The strip from the second peg to the last, once it has kept a share of each bend.
+fn Rest.relaxed(self, kept_share: F64) -> List<Step> {
+  @spans[1..]
+    .flat_map(span => span)
+    .map(step => Step { ..step, curvature: step.curvature * kept_share })
+}
+
+// How much of a rib's outside face lies before the last peg.
+pub fn Bench.room_for_rib(self, rest: Rest, kept_share: F64) -> F64 {
+  face_length(rest.relaxed(kept_share), @thickness / 2.0)
+}
+
 pub const marks_per_inch = 8
 
 // Follows the steps, and marks the face that's `to_face` to their left, at even distances along it.
@@ -246,11 +258,8 @@ fn centered(spots: [Spot]) -> List<Spot> {
 // Cuts the rib from the second peg on, lets it keep a share of each bend, and lays it on the marks
 // of the true curve. Returns the furthest that it's off.
 pub fn Bench.miss(self, rest: Rest, kept_share: F64, truth: [Spot]) -> F64 {
-  relaxed = rest.spans[1..]
-    .flat_map(span => span)
-    .map(step => Step { ..step, curvature: step.curvature * kept_share })
-  tail = Step { length: 100.0, curvature: 0.0 }
-  (a, b) = (centered(marks(relaxed + [tail], @thickness / 2.0, truth.size)), centered(truth))
+  steps = rest.relaxed(kept_share) + [Step { length: 100.0, curvature: 0.0 }]
+  (a, b) = (centered(marks(steps, @thickness / 2.0, truth.size)), centered(truth))
   var turn = Spot.zero()
   for at, spot in a { turn += vec2(spot.dot(b[at]), spot.cross(b[at])) }
   rotation = heading(angle_of(turn))

@@ -109,11 +109,21 @@ pub fn Form.bend(self, take blocks: List<Block>, start: Shape) -> Trial? {
   claim if result is some(trial) { identical(trial.blocks, old blocks) }
 
   shape = try strip.settle(@guide, blocks, start)
-  released = polyline.scale_bends(shape.line[@block_rays[1]..], @kept_share)
-  face = polyline.offset(released, @thickness / 2.0)
+  face = @released_face(shape.line)
   rib = polyline.laid_on(polyline.resample(face, @rib_length, @target.size - 1), @target)
   misses = List.filled_by(rib.size, at => rib[at] - @target[at])
   Trial { blocks, shape, misses }
+}
+
+// The outside face from the second block to the last, once the clamps are off.
+fn Form.released_face(self, line: [Point]) -> List<Point> {
+  polyline.offset(polyline.scale_bends(line[@block_rays[1]..], @kept_share), @thickness / 2.0)
+}
+
+// How far the rib runs on, straight, past the last block. Moving the blocks can leave less strip
+// between them than the rib takes.
+pub fn Form.run_on(self, line: [Point]) -> F64 {
+  max(@rib_length - polyline.length(@released_face(line)), 0.0)
 }
 
 // Where a centerline bends hardest, and the radius of the strip's inner face there.

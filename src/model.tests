@@ -101,7 +101,9 @@ fn check_text(job: Job, text: Str, truth: [Spot]) {
   expect miss.is_near(sheet.miss, 0.006)
   expect miss <= 1.02 * to_float(job.tolerance)
 
-  expect sheet.strip_length.is_near(form.longer_face(rest) + 0.05, 0.06)
+  // A strip of the printed length has the whole rib in it.
+  past_last_block = max(sheet.rib_length - form.room_for_rib(rest, share), 0.0)
+  expect sheet.strip_length.is_near(form.longer_face(rest) + past_last_block + 0.05, 0.06)
 }
 
 fn check_plan(job: Job, made: Plan, truth: [Spot]) {
@@ -137,7 +139,7 @@ test "so does one for any rib, shop and settings" (seed: u16) {
 fn checked_example(seed: u16) -> Plan {
   order = varied_job(seed, most_blocks: 30)
   (job, made) = with_enough_clamps(order.job) else panic("the job was refused")
-  check_data(job, made, order.truth)
+  check_plan(job, made, order.truth)
   made
 }
 
@@ -160,4 +162,11 @@ test "three clamps, and a whole rib that's bent mostly in the open" {
   made = checked_example(423)
   expect made.clamp_count() == 3 and made.rib_length > 110.0
   expect made.stations.count(is_far_off) == 14
+}
+
+// This plan once asked for 53.5 in of strip.
+test "a rib of 60 in that runs on past the last block" {
+  set_time_limit(120s)
+  made = checked_example(344)
+  expect made.strip_length > made.rib_length
 }

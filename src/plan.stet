@@ -27,7 +27,8 @@ pub data Plan {
   tightest: Bend,
   worst_miss: F64,
   rib_length: F64,
-  strip_length: F64,  // From the first block to the last, along the strip's longer face.
+  strip_length: F64,  // From the first block to the last, along the longer face, plus the run-on.
+  run_on: F64,        // How far the rib goes past the last block, if it does.
   outside: Side,
 }
 
@@ -235,7 +236,8 @@ fn checked_plan(job: Job, curve: Wanted, layers: Layers, jig: Form, trial: Trial
   }
 
   positions = block_positions(jig, trial)
-  if collides(line, jig.thickness, positions) { fail Refusal.collides }
+  run_on = jig.run_on(line)
+  if collides(polyline.extended(line, run_on), jig.thickness, positions) { fail Refusal.collides }
 
   half = jig.thickness / 2.0
   Plan {
@@ -248,10 +250,11 @@ fn checked_plan(job: Job, curve: Wanted, layers: Layers, jig: Form, trial: Trial
     tightest,
     worst_miss,
     rib_length: curve.length,
-    strip_length: max(
+    strip_length: run_on + max(
       polyline.length(polyline.offset(line, half)),
       polyline.length(polyline.offset(line, -half)),
     ),
+    run_on,
     outside: curve.outside,
   }
 }

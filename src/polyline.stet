@@ -67,6 +67,14 @@ pub fn resample(line: [Point], span: F64, steps: Int) -> List<Point> {
   points
 }
 
+// Carries the line straight on by `distance`, in as many pieces as it has points.
+pub fn extended(line: [Point], distance: F64) -> List<Point> {
+  if distance == 0.0 { return copy line }
+  end = line[line.size - 1]
+  piece = unit(end - line[line.size - 2]).scale(distance / F64(line.size))
+  line + List.filled_by(line.size, at => end + piece.scale(F64(at + 1)))
+}
+
 // Multiplies every bend by `factor`, and keeps every length and the first piece.
 pub fn scale_bends(line: [Point], factor: F64) -> List<Point> {
   var points = copy line[..2], swing = 0.0

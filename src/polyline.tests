@@ -20,6 +20,12 @@ test "resampling spaces points evenly, and runs on past the end" {
   expect resample(line, 6.0, 3) == [vec2(0.0, 0.0), vec2(2.0, 0.0), vec2(3.0, 1.0), vec2(3.0, 3.0)]
 }
 
+test "a line is extended along its last piece" {
+  line = [vec2(0.0, 0.0), vec2(3.0, 0.0), vec2(3.0, 1.0)]
+  expect extended(line, 6.0) == line[..] + [vec2(3.0, 3.0), vec2(3.0, 5.0), vec2(3.0, 7.0)]
+  expect extended(line, 0.0) == line
+}
+
 test "halving the bends of a full circle opens it to a half circle of twice the radius" {
   opened = scale_bends(arc(10.0, 360.0, 200), 0.5)
   expect is_within_percent((opened[200] - opened[0]).length(), 40.0, 0.01)

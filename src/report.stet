@@ -14,11 +14,16 @@ fn strip_section(job: Job, plan: Plan) -> Text {
   kept_percent = 100.0 * wood.kept_share(job.stock, plan.layers)
   """
     Layers:     {layers_text(job, plan.layers)}
-    Length:     {rounded_up(plan.strip_length, 1)} in from the first block to the last, plus some to grip.
+    Length:     {rounded_up(plan.strip_length, 1)} in from the first block to {end_text(plan)}, plus some to grip.
     Tightest:   {bend_text(plan.tightest)}. The limit is {limit_text(job, plan.layers)} in.
     Springback: the rib keeps {fixed(kept_percent, 1)}% of its bend, and ends within {rounded_up(plan.worst_miss, 3)} in of the curve.
 
     """
+}
+
+fn end_text(plan: Plan) -> Text {
+  if plan.run_on == 0.0 { return "the last" }
+  "the rib's end, {rounded_up(plan.run_on, 1)} in past the last"
 }
 
 fn layers_text(job: Job, layers: wood.Layers) -> Text {

@@ -15,6 +15,7 @@ fn sample() -> Plan {
     worst_miss: 0.0301,
     rib_length: 30.004,
     strip_length: 42.01,
+    run_on: 0.0,
     outside: :left,
   }
 }
@@ -41,6 +42,12 @@ test "a plan's text, with nothing rounded to look safer than it is" {
     Forces are for an assumed modulus of 300,000 psi.
 
     """
+}
+
+test "a rib that ends past the last block says so" {
+  expect plan_text(job_for(arc(20.0, 90.0, 2)), Plan { ..sample(), run_on: 3.01 }).contains(
+    "42.1 in from the first block to the rib's end, 3.1 in past the last, plus some to grip.\n"
+  )
 }
 
 test "each refusal's text" {
