@@ -38,7 +38,7 @@ fn Section.plus(self, change: [F64]) -> Section {
 
 data Walk { end: Section, steps: List<Step>, most_curvature: F64 }
 
-const steps_per_span = 40
+const steps_per_span = 120
 
 // With no friction and a free end, statics leaves the strip compressed by half its curvature
 // squared. On a curved strip, that changes the shear by half the curvature cubed.

@@ -35,7 +35,7 @@ fn true_curve(edit rng: random.Rng, rib: Rib) -> List<Spot> {
   marks(steps, 0.0, inches * marks_per_inch + 1)
 }
 
-fn job_with_defaults(edit rng: random.Rng, rib: Rib) -> Drawn {
+fn job_with_defaults(edit rng: random.Rng, rib: Rib, marks_apart: Int) -> Drawn {
   truth = true_curve(edit rng, rib)
   stock = Stock {
     width: at_most(0.75 + rng.float()),
@@ -45,9 +45,9 @@ fn job_with_defaults(edit rng: random.Rng, rib: Rib) -> Drawn {
     test_piece: TestPiece { bent: 10_000_000, relaxed: at_most(10.0 + 4.0 * rng.float()) },
   }
 
-  // The points are 2 apart, and half of the time they're drawn as a mirror image.
+  // Half of the time, the points are drawn as a mirror image.
   flip = if rng.chance(0.5) { -1.0 } else { 1.0 }
-  points = truth.chunks(2 * marks_per_inch).map(chunk => vec2(chunk[0].x, flip * chunk[0].y))
+  points = truth.chunks(marks_apart).map(chunk => vec2(chunk[0].x, flip * chunk[0].y))
   outside: Side = if flip > 0.0 { :left } else { :right }
   job = Job {
     stock,
@@ -63,7 +63,7 @@ fn job_with_defaults(edit rng: random.Rng, rib: Rib) -> Drawn {
 // A half rib in a shop with enough clamps for it.
 pub fn usual_job(seed: u16) -> Drawn {
   var rng = random.new(seed)
-  job_with_defaults(edit rng, :half)
+  job_with_defaults(edit rng, :half, marks_apart: 2 * marks_per_inch)
 }
 
 // Any kind of rib, with none of the optional settings at its default, in a shop that's often short
@@ -71,7 +71,9 @@ pub fn usual_job(seed: u16) -> Drawn {
 pub fn varied_job(seed: u16, most_blocks: Int) -> Drawn {
   var rng = random.new(seed)
   rib = Rib.all[rng.below(Rib.all.size)]
-  Drawn { job, truth } = job_with_defaults(edit rng, rib)
+
+  // A curve through points 2 apart can be 0.003 from the true one, which a tight tolerance notices.
+  Drawn { job, truth } = job_with_defaults(edit rng, rib, marks_apart: marks_per_inch / 2)
   varied = Job {
     ..job,
     stock: Stock { ..job.stock, modulus: rng.between(100_000, 1_800_000) },

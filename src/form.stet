@@ -115,6 +115,18 @@ pub fn Form.bend(self, take blocks: List<Block>, start: Shape) -> Trial? {
   Trial { blocks, shape, misses }
 }
 
+// Bends the strip again, with each block moved by a very little.
+pub fn Form.shifted(self, trial: Trial, shifts: [Point]) -> Trial? {
+  blocks = List.filled_by(trial.blocks.size, at => {
+    block = trial.blocks[at]
+    normal = polyline.normal(trial.shape.line, block.ray)
+    along_ray = shifts[at].dot(normal) / @guide.rays[block.ray].dot(normal)
+    Block { ..block, offset: block.offset + along_ray }
+  })
+
+  @bend(blocks, trial.shape)
+}
+
 // The outside face from the second block to the last, once the clamps are off.
 fn Form.released_face(self, line: [Point]) -> List<Point> {
   polyline.offset(polyline.scale_bends(line[@block_rays[1]..], @kept_share), @thickness / 2.0)

@@ -54,7 +54,7 @@ fn check_data(job: Job, made: Plan, truth: [Spot]) {
     if station.role is :idle(gap) {
       expect gap > 0.0 and rest.gaps[at].is_near(gap, 0.002 + 0.02 * gap)
     } else {
-      expect rest.gaps[at].abs() < 1e-4
+      expect rest.gaps[at].abs() < 0.002
     }
   }
 
@@ -85,7 +85,7 @@ fn check_text(job: Job, text: Str, truth: [Spot]) {
     expect sheet.idle.has(at) == (row.gap is not none)
     expect rest.forces[at].is_near(row.outward_force(), 0.1 + 0.06 * largest)
     gap = row.gap else 0.0
-    expect rest.gaps[at].is_near(gap, 0.006 + 0.02 * gap)
+    expect rest.gaps[at].is_near(gap, 0.013 + 0.02 * gap)
   }
 
   radius = 1.0 / rest.most_curvature - form.thickness / 2.0
@@ -132,7 +132,7 @@ test "so does one for any rib, shop and settings" (seed: u16) {
   set_time_limit(120s)
   order = varied_job(seed, most_blocks: 16)
   (job, made) = with_enough_clamps(order.job) else return
-  check_data(job, made, order.truth)
+  check_plan(job, made, order.truth)
 }
 
 // The drawn test passes over a job that's refused, so these make sure of a plan of each odd kind.
@@ -169,4 +169,28 @@ test "a rib of 60 in that runs on past the last block" {
   set_time_limit(120s)
   made = checked_example(344)
   expect made.strip_length > made.rib_length
+}
+
+// In each of these, blocks that are set to the nearest thousandth would make the plan untrue.
+test "the form as printed keeps a tolerance that it only just meets" {
+  set_time_limit(120s)
+  expect checked_example(758).places > 3
+}
+
+test "the form as printed keeps a bending limit that it only just meets" {
+  set_time_limit(120s)
+  Drawn { job, truth } = varied_job(553, most_blocks: 30)
+  (shop, made) = with_enough_clamps(job) else panic("the job was refused")
+  marginal = Job { ..shop, stock: Stock { ..shop.stock, tightest_radius: made.tightest.radius } }
+  check_plan(marginal, plan.make(marginal), truth)
+}
+
+test "the form as printed has the printed forces, though its blocks are close together" {
+  set_time_limit(120s)
+  expect checked_example(822).places > 3
+}
+
+test "the form as printed has the printed gaps" {
+  set_time_limit(120s)
+  expect checked_example(614).places > 3
 }

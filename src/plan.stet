@@ -8,6 +8,7 @@ import ./form { Bend, Form, Trial }
 import ./inches { Distance }
 import ./job { Job, Side }
 import ./polyline { Point }
+import ./rounding { Places, on_baseline }
 import ./strip { Contact }
 import ./wanted { Wanted }
 import ./wood { Layers }
@@ -24,6 +25,7 @@ pub data Station { position: Point, role: Role }
 pub data Plan {
   layers: Layers,
   stations: List<Station>,
+  places: Places,  // The decimal places that the positions have to be given to.
   tightest: Bend,
   worst_miss: F64,
   rib_length: F64,
@@ -192,6 +194,13 @@ fn bend_to_follow(jig: Form) -> Bend {
   jig.tightest_bend(trial.shape.line)
 }
 
+fn aim_for(job: Job, layers: Layers) -> Aim {
+  Aim {
+    tolerance: inches.to_float(job.tolerance),
+    least_radius: wood.least_radius(job.stock, layers),
+  }
+}
+
 fn attempt_with(job: Job, curve: Wanted, layers: Layers) -> Attempt {
   proved require layers == 1 or layers * job.stock.thinnest_layer <= job.stock.thickness
 
@@ -199,10 +208,7 @@ fn attempt_with(job: Job, curve: Wanted, layers: Layers) -> Attempt {
 
   var attempt = Attempt {}
   jig = form.lay_out(job, curve, layers) else return attempt
-  aim = Aim {
-    tolerance: inches.to_float(job.tolerance),
-    least_radius: wood.least_radius(job.stock, layers),
-  }
+  aim = aim_for(job, layers)
 
   // The search can ease a bend a little, as it should one that comes of rounded measurements.
   needed = bend_to_follow(jig)
@@ -247,6 +253,7 @@ fn checked_plan(job: Job, curve: Wanted, layers: Layers, jig: Form, trial: Trial
       trial.shape.contacts,
       wood.stiffness(job.stock, layers),
     ),
+    places: rounding.places_needed(jig, trial, positions, aim_for(job, layers)),
     tightest,
     worst_miss,
     rib_length: curve.length,
@@ -265,7 +272,7 @@ fn block_positions(jig: Form, trial: Trial) -> List<Point> {
   line = trial.shape.line
   List.filled_by(trial.blocks.size, at => {
     ray = trial.blocks[at].ray
-    gap = if trial.shape.contacts[at] is :clear(distance) { distance } else { 0.0 }
+    gap = trial.shape.contacts[at].gap()
     line[ray] - polyline.normal(line, ray).scale(jig.thickness / 2.0 + gap)
   })
 }
@@ -296,10 +303,4 @@ fn role(contact: Contact, stiffness: F64) -> Role {
     :touching(force) if force < 0.0 => :clamped(-force * stiffness)
     :touching(force) => :pushes(force * stiffness)
   }
-}
-
-fn on_baseline(points: [Point]) -> List<Point> {
-  baseline = points[points.size - 1] - points[0]
-  rotation = polyline.direction(-baseline.y.atan2(baseline.x))
-  points.map(point => (point - points[0]).rotate(rotation))
 }

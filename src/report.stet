@@ -35,7 +35,8 @@ fn layers_text(job: Job, layers: wood.Layers) -> Text {
 fn blocks_section(plan: Plan) -> Text {
   var rows: List<List<Text>> = [["Block", "x in", "y in", "Push lb", "Clamp lb"]]
   for at, station in plan.stations {
-    place: List<Text> = ["{at + 1}", fixed(station.position.x, 3), fixed(station.position.y, 3)]
+    (x, y) = (fixed(station.position.x, plan.places), fixed(station.position.y, plan.places))
+    place: List<Text> = ["{at + 1}", x, y]
     rows.push(place + role_cells(station.role))
   }
 

@@ -11,6 +11,7 @@ fn sample() -> Plan {
       Station { position: vec2(10.0, 9.0), role: :idle(0.00001) },
       Station { position: vec2(20.0, -1e-15), role: :clamped(0.001) },
     ],
+    places: 3,
     tightest: Bend { radius: 7_123_999, nearest_block: 1 },
     worst_miss: 0.0301,
     rib_length: 30.004,
@@ -48,6 +49,11 @@ test "a rib that ends past the last block says so" {
   expect plan_text(job_for(arc(20.0, 90.0, 2)), Plan { ..sample(), run_on: 3.01 }).contains(
     "42.1 in from the first block to the rib's end, 3.1 in past the last, plus some to grip.\n"
   )
+}
+
+test "positions have as many places as the plan needs" {
+  text = plan_text(job_for(arc(20.0, 90.0, 2)), Plan { ..sample(), places: 4 })
+  expect text.contains("\n    2  -1.5000  5.0004    140.0\n")
 }
 
 test "each refusal's text" {

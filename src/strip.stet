@@ -17,6 +17,14 @@ pub type Contact = touching(F64) | clear(gap: F64)
 
 pub fn Contact.pulls(self) -> Bool { self is :touching(force) and force < 0.0 }
 
+pub fn Contact.force(self) -> F64 {
+  if self is :touching(force) { force } else { 0.0 }
+}
+
+pub fn Contact.gap(self) -> F64 {
+  if self is :clear(gap) { gap } else { 0.0 }
+}
+
 // Blocks can only push, so wherever the strip is pulled, there has to be a clamp.
 pub spec fn only_clamps_pull(blocks: [Block], contacts: [Contact]) -> Bool {
   blocks.size == contacts.size

@@ -1,0 +1,65 @@
+// Puts the blocks on the builder's baseline, and decides how finely their positions are printed.
+//
+// The builder sets the blocks where the text says, and not where the search left them. A thousandth
+// of an inch is usually fine enough. It isn't if the blocks are close together, or if the plan only
+// just keeps its tolerance or its bending limit.
+import vectors { vec2 }
+import ./clamping { Aim }
+import ./form { Form, Trial }
+import ./inches
+import ./polyline { Point }
+import ./strip { Contact }
+
+// Lengths are only read to a millionth, so no more is printed.
+pub type Places = u8 where 3 <= it <= 6
+
+// Rounding may change a force by this share of the largest one, and a gap by this many inches.
+const force_slack = 0.05
+const gap_slack = 0.01
+
+fn baseline_angle(points: [Point]) -> F64 {
+  baseline = points[points.size - 1] - points[0]
+  baseline.y.atan2(baseline.x)
+}
+
+// Slides and turns the points, so that the first is at the origin and the last is on the x axis.
+pub fn on_baseline(points: [Point]) -> List<Point> {
+  rotation = polyline.direction(-baseline_angle(points))
+  points.map(point => (point - points[0]).rotate(rotation))
+}
+
+// The fewest decimal places at which the form still does what the plan says.
+pub fn places_needed(form: Form, trial: Trial, positions: [Point], aim: Aim) -> Places {
+  for places in u8(3)..6 {
+    rounded = form.shifted(trial, rounding_errors(positions, places)) else continue
+
+    // The strip doesn't see the part of an error that's along it, so this is kept in hand for that.
+    margin = 0.1.powi(places)
+    radius = form.tightest_bend(rounded.shape.line).radius
+    if rounded.worst_miss() + margin <= aim.tolerance
+        and radius - inches.at_most(margin) >= aim.least_radius
+        and contacts_agree(trial.shape.contacts, rounded.shape.contacts) {
+      return places
+    }
+  }
+
+  6
+}
+
+// How far each block moves if its position on the baseline is rounded.
+fn rounding_errors(positions: [Point], places: u8) -> List<Point> {
+  back = polyline.direction(baseline_angle(positions))
+  on_baseline(positions).map(exact => {
+    (vec2(exact.x.round_to(places), exact.y.round_to(places)) - exact).rotate(back)
+  })
+}
+
+fn contacts_agree(exact: [Contact], rounded: [Contact]) -> Bool {
+  largest = exact.map(contact => contact.force().abs()).max() else panic("a form has blocks")
+  for at, contact in exact {
+    if not rounded[at].force().is_near(contact.force(), force_slack * largest) { return false }
+    if not rounded[at].gap().is_near(contact.gap(), gap_slack) { return false }
+  }
+
+  true
+}
