@@ -4,6 +4,7 @@
 // every size of shop, whatever the job says, and the shop then takes the best plan that it has the
 // clamps for.
 import ./clamping { Aim }
+import ./clearance
 import ./form { Bend, Form, Trial }
 import ./inches { Distance }
 import ./job { Job, Side }
@@ -243,7 +244,14 @@ fn checked_plan(job: Job, curve: Wanted, layers: Layers, jig: Form, trial: Trial
 
   positions = block_positions(jig, trial)
   run_on = jig.run_on(line)
-  if collides(polyline.extended(line, run_on), jig.thickness, positions) { fail Refusal.collides }
+  if not clearance.is_clear(
+    polyline.extended(line, run_on),
+    jig.thickness,
+    positions,
+    jig.block_rays,
+  ) {
+    fail Refusal.collides
+  }
 
   half = jig.thickness / 2.0
   Plan {
@@ -275,13 +283,6 @@ fn block_positions(jig: Form, trial: Trial) -> List<Point> {
     gap = trial.shape.contacts[at].gap()
     line[ray] - polyline.normal(line, ray).scale(jig.thickness / 2.0 + gap)
   })
-}
-
-// Whether the strip runs into itself, or into a block that's meant for another part of it.
-fn collides(line: [Point], thickness: F64, blocks: [Point]) -> Bool {
-  reach = 0.999 * thickness / 2.0  // A working block is half the thickness from the centerline.
-  polyline.meets_itself(line, thickness)
-    or blocks.any(block => line.any(point => (point - block).length() < reach))
 }
 
 fn stations(positions: [Point], contacts: [Contact], stiffness: F64) -> List<Station> {

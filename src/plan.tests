@@ -124,12 +124,6 @@ test "a form that would curl into itself is refused" {
   expect make(job_for(arc(20.0, 290.0, 24))) fails Refused { reason: :collides, .. }
 }
 
-test "a block in the path of another part of the strip is a collision" {
-  line = arc(10.0, 180.0, 180)
-  expect not collides(line, 1.0, [vec2(0.0, 9.5), vec2(9.4, 0.0)])
-  expect collides(line, 1.0, [vec2(0.0, 9.5), vec2(9.6, 0.0)])
-}
-
 test "points that double back are refused" {
   expect make(job_for([vec2(0.0, 0.0), vec2(9.0, 0.0), vec2(0.0, 0.0)])) fails Refused {
     reason: :no_curve,

@@ -86,6 +86,15 @@ pub fn scale_bends(line: [Point], factor: F64) -> List<Point> {
   points
 }
 
+// How far a point is from the nearest part of the piece that starts at `line[at]`.
+pub fn distance_to_piece(line: [Point], at: Int, point: Point) -> F64 {
+  (from, piece) = (point - line[at], line[at + 1] - line[at])
+  along = from.dot(piece)
+  if along <= 0.0 { return from.length() }
+  if along >= piece.length_squared() { return (from - piece).length() }
+  from.cross(piece).abs() / piece.length()
+}
+
 // Whether the line comes back to within `clearance` of itself. It errs toward yes by the length of
 // one piece, so that a crossing between two points isn't missed.
 pub fn meets_itself(line: [Point], clearance: F64) -> Bool {

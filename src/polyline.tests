@@ -39,6 +39,13 @@ test "a line that was moved is laid back where it was" (degrees: i16, x: i8, y: 
   for at, point in laid_on(moved, line) { expect (point - line[at]).length() < 1e-9 }
 }
 
+test "the distance to a piece is to its side or to an end, even if it has no length" {
+  line = [vec2(0.0, 0.0), vec2(10.0, 0.0), vec2(10.0, 0.0)]
+  expect distance_to_piece(line, 0, vec2(4.0, each(2.0, -2.0))) == 2.0
+  expect distance_to_piece(line, 0, vec2(-3.0, 4.0)) == 5.0
+  expect distance_to_piece(line, each(0, 1), vec2(13.0, 4.0)) == 5.0
+}
+
 test "a line meets itself if it crosses, or only comes too close" {
   expect not meets_itself(arc(10.0, 350.0, 200), 1.0)
   expect meets_itself(arc(10.0, 350.0, 200), 2.0)
