@@ -77,6 +77,7 @@ pub type Trial {
   pub readonly misses: List<Point>,
 }
   claim strip.only_clamps_pull(@blocks, @shape.contacts)
+  claim strip.rests_on(@blocks, @shape)
 
 // A clamp does nothing where the strip presses on its block anyway.
 pub fn Trial.without_slack(self) -> Trial {

@@ -35,6 +35,17 @@ pub fn clamp_count(blocks: [Block]) -> Int { blocks.count(block => block.is_clam
 
 pub data Shape { offsets: List<F64>, line: List<Point>, contacts: List<Contact> }
 
+// The strip is on each block that it's said to touch. It's on the near side of each other one, and
+// none of those has a clamp.
+pub spec fn rests_on(blocks: [Block], shape: Shape) -> Bool {
+  blocks.size == shape.contacts.size and every at, block in blocks {
+    shape.offsets.get(block.ray) is some(offset) and match shape.contacts[at] {
+      :touching(_) => offset == block.offset
+      :clear(gap) => gap >= 0.0 and offset >= block.offset and not block.is_clamped
+    }
+  }
+}
+
 // These are shares of the guide's length, or for a force, of one over its square.
 const settled_step = 1e-10
 const safe_step = 1e-6  // Below this, rounding can hide a step's gain in energy.
@@ -55,6 +66,9 @@ pub fn settle(guide: Guide, blocks: [Block], start: Shape) -> Shape? {
   require blocks.size == start.contacts.size
 
   claim if result is some(shape) { only_clamps_pull(blocks, shape.contacts) }
+  claim if result is some(shape) {
+    rests_on(blocks, shape) and identical(shape.line, guide.line(shape.offsets))
+  }
 
   var touches = List.filled_by(blocks.size, at => {
     block = blocks[at]
@@ -76,7 +90,7 @@ pub fn settle(guide: Guide, blocks: [Block], start: Shape) -> Shape? {
     shape = describe(guide, blocks, touches, offsets, forces)
     if runs_backward(guide, shape.line) { return none }
     pulling = hardest_pulling(blocks, shape.contacts) else {
-      return if step.is_stable { shape } else { none }
+      return if step.is_stable and is_in_place(blocks, shape) { shape } else { none }
     }
 
     touches[pulling] = false
@@ -176,6 +190,25 @@ fn describe(
   })
 
   Shape { offsets: copy offsets, line, contacts }
+}
+
+// The steps should keep this true, but for rounding when two blocks are met at once.
+fn is_in_place(blocks: [Block], shape: Shape) -> Bool {
+  require blocks.size == shape.contacts.size
+
+  claim result == rests_on(blocks, shape)
+
+  for at, block in blocks {
+    offset = shape.offsets[block.ray]
+    fits = match shape.contacts[at] {
+      :touching(_) => offset == block.offset
+      :clear(gap) => gap >= 0.0 and offset >= block.offset and not block.is_clamped
+    }
+
+    if not fits { return false }
+  }
+
+  true
 }
 
 // Rays cross at the center of a bend, and a strip beyond there would have its blocks on its left.

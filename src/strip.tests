@@ -66,6 +66,19 @@ test "a block that the strip swings into takes up the load" {
   expect force_at(after, 2) > 0.0 and after.offsets[30] == -5.0
 }
 
+test "a strip that's through a block, or off one that it's said to touch, isn't in place" {
+  blocks = [Block { ray: 0, offset: 1.0, is_clamped: false }]
+  (offset, contact, is_right) = each(
+    (1.0, Contact.touching(2.0), true),
+    (1.5, Contact.clear(0.5), true),
+    (1.5, Contact.touching(2.0), false),
+    (0.5, Contact.clear(0.5), false),
+    (1.5, Contact.clear(-0.5), false),
+  )
+
+  expect is_in_place(blocks, Shape { offsets: [offset], line: [], contacts: [contact] }) == is_right
+}
+
 fn round_form(degrees: F64, is_clamped: fn(Int) -> Bool) -> (Guide, List<Block>) {
   blocks = List.filled_by(13, at => Block { ray: at * 10, offset: 0.0, is_clamped: is_clamped(at) })
   (Guide(arc(10.0, degrees, 120)), blocks)
