@@ -60,6 +60,8 @@ fn Aim.prefers(self, form: Form, trial: Trial, over: Trial) -> Bool {
 // Returns the forms that it finds, with the best first, even if they miss the aim. There are none
 // if it finds no way to hold the strip.
 pub fn options(form: Form, aim: Aim) -> List<Trial> {
+  claim every trial in result { form.gave(trial) }
+
   rungs = ladder(form, aim)
   by_rung = parallel.filled_by(rungs.size, at => options_from(form, rungs, at, aim))
   found = by_rung.flat_map(trials => trials)
@@ -69,6 +71,8 @@ pub fn options(form: Form, aim: Aim) -> List<Trial> {
 }
 
 fn ladder(form: Form, aim: Aim) -> List<Trial> {
+  claim every rung in result { form.gave(rung) }
+
   first = form.first_trial() else return []
   var rungs: List<Trial> = [correct(form, first, aim.goal()).without_slack()]
   while with_fewer(form, rungs[rungs.size - 1], aim) is some(next) { rungs.push(next) }
@@ -81,6 +85,10 @@ fn with_fewer(form: Form, trial: Trial, aim: Aim) -> Trial? {
 
 // The forms for the shops that have enough clamps for this rung, but not for the one above it.
 fn options_from(form: Form, rungs: [Trial], at: Size, aim: Aim) -> List<Trial> {
+  claim if form.gave(rungs[at]) {
+    every trial in result { form.gave(trial) }
+  }
+
   rung = rungs[at]
   if aim.grade(form, rung) == :good {
     is_wasteful = rungs.get(at + 1) is some(next) and aim.grade(form, next) == :good
@@ -104,6 +112,7 @@ fn options_from(form: Form, rungs: [Trial], at: Size, aim: Aim) -> List<Trial> {
 // without. Also returns the most that were in use along the way.
 fn rearranged(form: Form, start: Trial, owned: Int, aim: Aim) -> (Trial, Int) {
   claim if clamp_count(start.blocks) <= owned { clamp_count(result.0.blocks) <= owned }
+  claim if form.gave(start) { form.gave(result.0) }
 
   var trial = start, most_used = clamp_count(start.blocks)
   while aim.grade(form, trial) != :good {
@@ -154,6 +163,9 @@ fn moves(trial: Trial) -> List<Change> {
 }
 
 fn changed(blocks: [Block], change: Change) -> List<Block> {
+  claim result.size == blocks.size
+  claim every at in 0..blocks.size { result[at].ray == blocks[at].ray }
+
   var next = copy blocks
   if change.off is some(at) { next[at].is_clamped = false }
   if change.on is some(at) { next[at].is_clamped = true }
@@ -167,20 +179,46 @@ fn changed(blocks: [Block], change: Change) -> List<Block> {
 // left a block that's now needed too far from the strip to have any effect.
 fn best_of(form: Form, trial: Trial, changes: [Change], aim: Aim, most_clamps: Int) -> Trial? {
   claim if result is some(chosen) { clamp_count(chosen.blocks) <= most_clamps }
+  claim if result is some(chosen) and form.gave(trial) { form.gave(chosen) }
 
   on_guide = trial.blocks.map(block => Block { ..block, offset: 0.0 })
   var best: Trial? = none
+  prove if form.gave(trial) {
+    form.has_rays_of(trial.blocks) and form.has_rays_of(on_guide)
+  }
+
   for blocks in [trial.blocks, on_guide] {
+    invariant if best is some(leader) and form.gave(trial) { form.gave(leader) }
+    invariant if best is some(leader) { clamp_count(leader.blocks) <= most_clamps }
+
+    prove if form.gave(trial) { form.has_rays_of(blocks) }
     allowed = changes
       .map(change => changed(blocks, change))
       .filter(next => clamp_count(next) <= most_clamps)
+    prove if form.gave(trial) {
+      every next in allowed { form.has_rays_of(next) }
+    }
+
     var tried = parallel.map(allowed, next => form.bend(next, trial.shape)).filter_map(bent => bent)
     tried.sort_by(candidate => candidate.misfit())
+    prove if form.gave(trial) {
+      every candidate in tried { form.gave(candidate) }
+    }
+
+    prove every candidate in tried { clamp_count(candidate.blocks) <= most_clamps }
     finalists = parallel.map(tried.first_items(shortlist), candidate => {
       correct(form, candidate, aim.goal()).without_slack()
     })
 
+    prove if form.gave(trial) {
+      every corrected in finalists { form.gave(corrected) }
+    }
+
+    prove every corrected in finalists { clamp_count(corrected.blocks) <= most_clamps }
     for corrected in finalists {
+      invariant if best is some(leader) and form.gave(trial) { form.gave(leader) }
+      invariant if best is some(leader) { clamp_count(leader.blocks) <= most_clamps }
+
       if aim.grade(form, corrected) == :good { return corrected }
       if best is some(leader) and not aim.prefers(form, corrected, over: leader) { continue }
       best = corrected

@@ -22,6 +22,7 @@ const tether = 3e-5
 // the builder's points. The clamps stay on the blocks that they're on.
 pub fn correct(form: Form, take trial: Trial, goal: F64) -> Trial {
   claim clamp_count(result.blocks) == clamp_count((old trial).blocks)
+  claim if form.gave(old trial) { form.gave(result) }
 
   var best = trial
   for _ in 0..max_rounds {
@@ -66,6 +67,7 @@ fn overlap(a: [Point], b: [Point]) -> F64 {
 // Returns none if no move of the blocks gives a better fit.
 fn improved(form: Form, trial: Trial) -> Trial? {
   claim if result is some(better) { clamp_count(better.blocks) == clamp_count(trial.blocks) }
+  claim if result is some(better) and form.gave(trial) { form.gave(better) }
 
   all = levers(form, trial)
   var matrix = Matrix(all.size, all.size)

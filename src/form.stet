@@ -25,8 +25,20 @@ pub type Form {
   target: List<Point>,
 }
 
+// The form has the job's blocks and wood, and measures a rib against the whole of the wanted curve.
+pub spec fn Form.is_for(self, job: Job, wanted: Wanted, layers: Layers) -> Bool {
+  @block_rays.size == job.blocks
+    and identical(@thickness, inches.to_float(job.stock.thickness))
+    and identical(@kept_share, wood.kept_share(job.stock, layers))
+    and identical(@rib_length, wanted.length)
+    and @target.size > 320
+    and identical(@target, polyline.resample(wanted.line, wanted.length, @target.size - 1))
+}
+
 // Returns none if the blocks are too few to follow the curve at all.
 pub fn lay_out(job: Job, wanted: Wanted, layers: Layers) -> Form? {
+  claim if result is some(form) { form.is_for(job, wanted, layers) }
+
   spans = job.blocks - 3
   steps = max(pieces_per_span, pieces_per_rib.ceil_div(spans))
   thickness = inches.to_float(job.stock.thickness)
@@ -79,9 +91,26 @@ pub type Trial {
   claim strip.only_clamps_pull(@blocks, @shape.contacts)
   claim strip.rests_on(@blocks, @shape)
 
+// The trial was bent on this form's blocks, and its misses are those of its own strip.
+pub spec fn Form.gave(self, trial: Trial) -> Bool {
+  opaque
+
+  @has_rays_of(trial.blocks)
+    and identical(trial.shape.line, @guide.line(trial.shape.offsets))
+    and identical(trial.misses, @misses(trial.shape.line))
+}
+
+pub spec fn Form.has_rays_of(self, blocks: [Block]) -> Bool {
+  blocks.size == @block_rays.size
+    and every at in 0..blocks.size { blocks[at].ray == @block_rays[at] }
+}
+
 // A clamp does nothing where the strip presses on its block anyway.
 pub fn Trial.without_slack(self) -> Trial {
   claim clamp_count(result.blocks) <= clamp_count(@blocks)
+  claim every form: Form {
+    if form.gave(self) { form.gave(result) }
+  }
 
   blocks = List.filled_by(@blocks.size, at => Block {
     ..@blocks[at],
@@ -93,6 +122,8 @@ pub fn Trial.without_slack(self) -> Trial {
 
 // The furthest that any point of the rib is from where it's wanted.
 pub fn Trial.worst_miss(self) -> F64 {
+  claim result.is_nan() or every miss in @misses { miss.length() <= result }
+
   @misses.map(miss => miss.length()).max() else panic("a rib has points")
 }
 
@@ -101,6 +132,8 @@ pub fn Trial.misfit(self) -> F64 { @misses.sum(miss => miss.length_squared()) }
 
 // Every block is on the guide, and has a clamp.
 pub fn Form.first_trial(self) -> Trial? {
+  claim if result is some(trial) { @gave(trial) }
+
   blocks = @block_rays.map(ray => Block { ray, offset: 0.0, is_clamped: true })
   @bend(blocks, strip.on_guide(@guide, blocks.size))
 }
@@ -108,12 +141,16 @@ pub fn Form.first_trial(self) -> Trial? {
 // Returns none if the strip won't rest on these blocks.
 pub fn Form.bend(self, take blocks: List<Block>, start: Shape) -> Trial? {
   claim if result is some(trial) { identical(trial.blocks, old blocks) }
+  claim if result is some(trial) and @has_rays_of(old blocks) { @gave(trial) }
 
   shape = try strip.settle(@guide, blocks, start)
-  face = @released_face(shape.line)
+  Trial { blocks, misses: @misses(shape.line), shape }
+}
+
+fn Form.misses(self, line: [Point]) -> List<Point> {
+  face = @released_face(line)
   rib = polyline.laid_on(polyline.resample(face, @rib_length, @target.size - 1), @target)
-  misses = List.filled_by(rib.size, at => rib[at] - @target[at])
-  Trial { blocks, shape, misses }
+  List.filled_by(rib.size, at => rib[at] - @target[at])
 }
 
 // Bends the strip again, with each block moved by a very little.
@@ -142,11 +179,19 @@ pub fn Form.run_on(self, line: [Point]) -> F64 {
 // Where a centerline bends hardest, and the radius of the strip's inner face there.
 pub data Bend { radius: Distance, nearest_block: Size }
 
+// The radius of the strip's inner face at a joint of its centerline.
+pub spec fn Form.radius_at(self, line: [Point], joint: Int) -> Distance {
+  inches.at_most(1.0 / polyline.curvature(line, joint).abs() - @thickness / 2.0)
+}
+
 pub fn Form.tightest_bend(self, line: [Point]) -> Bend {
+  claim every joint in 1..line.size - 1 { result.radius <= @radius_at(line, joint) }
+
   curvatures = List.filled_by(line.size - 2, at => polyline.curvature(line, at + 1).abs())
   at = curvatures.find_max_by(curvature => curvature) else panic("a strip has joints")
+  radii = curvatures.map(curvature => inches.at_most(1.0 / curvature - @thickness / 2.0))
   Bend {
-    radius: inches.at_most(1.0 / curvatures[at] - @thickness / 2.0),
+    radius: radii.min() else panic("a strip has joints"),
     nearest_block: @block_rays.find_min_by(ray => (ray - at - 1).abs())
       else panic("a form has blocks"),
   }
