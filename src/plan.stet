@@ -9,6 +9,7 @@ import ./form { Bend, Form, Trial }
 import ./inches { Distance }
 import ./job { Job, Side }
 import ./polyline { Point }
+import ./promises { Basis, keeps_the_rules, makes_the_rib }
 import ./rounding { Places, on_baseline }
 import ./strip { Contact }
 import ./wanted { Wanted }
@@ -33,6 +34,7 @@ pub data Plan {
   strip_length: F64,  // From the first block to the last, along the longer face, plus the run-on.
   run_on: F64,        // How far the rib goes past the last block, if it does.
   outside: Side,
+  basis: ProofOnly<Basis?> = proof_only(none),
 }
 
 pub fn Plan.clamp_count(self) -> Int { @stations.count(station => station.role is :clamped(_)) }
@@ -46,18 +48,6 @@ pub type Refusal =
 
 // The number is the fewest with which the job gets a plan, or none if no number does.
 pub data Refused { reason: Refusal, clamps_that_would_do: Int? }
-
-// What a builder is promised of every plan.
-pub spec fn keeps_the_rules(job: Job, plan: Plan) -> Bool {
-  plan.stations.count(station => station.role is :clamped(_)) <= job.clamps
-    and makes_the_rib(job, plan)
-}
-
-spec fn makes_the_rib(job: Job, plan: Plan) -> Bool {
-  (plan.layers == 1 or plan.layers * job.stock.thinnest_layer <= job.stock.thickness)
-    and plan.tightest.radius * plan.layers >= job.stock.tightest_radius
-    and plan.worst_miss <= inches.to_float(job.tolerance)
-}
 
 pub fn make(job: Job) -> Plan {
   claim if succeeds { keeps_the_rules(job, result) }
@@ -104,7 +94,7 @@ fn Survey.fewest_clamps(self) -> Int? { @plans.map(plan => plan.clamp_count()).m
 
 // Covers each shop that has up to the job's number of clamps.
 fn survey(job: Job, curve: Wanted) -> Survey {
-  claim every plan in result.plans { makes_the_rib(job, plan) }
+  claim every plan in result.plans { makes_the_rib(job, curve, plan) }
 
   var found = Survey {}, search = Search { job, curve }
   for clamps in reverse 0..=job.clamps {
@@ -121,17 +111,21 @@ fn survey(job: Job, curve: Wanted) -> Survey {
 
 // Most shops try the same numbers of layers, so each attempt is kept.
 type Search { job: Job, curve: Wanted, attempts: Map<Layers, Attempt> = Map() }
-  claim every layers, attempt in @attempts { is_sound(@job, layers, attempt) }
+  claim every layers, attempt in @attempts { is_sound(@job, @curve, layers, attempt) }
 
 // Doubles the layers until the strip survives, and then closes in on the fewest that do.
 fn Search.in_fewest_layers(edit self, clamps: Int) -> Plan {
-  claim identical(@job, old @job)
-  claim if succeeds { makes_the_rib(@job, result) }
+  claim identical(@job, old @job) and identical(@curve, old @curve)
+  claim if succeeds { makes_the_rib(@job, @curve, result) }
 
   most = wood.most_layers(@job.stock)
   var too_few = 0, layers: Layers = 1
   loop {
+    invariant identical(@job, old @job) and identical(@curve, old @curve)
+    invariant 0 <= too_few < layers <= most
+
     attempt = @attempt(layers)
+    prove is_sound(@job, @curve, layers, attempt)
     var plan = attempt.plan_for(clamps) else {
       if not attempt.breaks_with(clamps) or layers == most { fail attempt.refusal_for(clamps) }
       too_few = layers
@@ -139,12 +133,23 @@ fn Search.in_fewest_layers(edit self, clamps: Int) -> Plan {
       continue
     }
 
+    prove any found in attempt.plans { identical(found, plan) }
+    prove plan.layers == layers
+    prove makes_the_rib(@job, @curve, plan)
     while plan.layers - too_few > 1 {
+      invariant identical(@job, old @job) and identical(@curve, old @curve)
+      invariant 0 <= too_few and plan.layers <= most and makes_the_rib(@job, @curve, plan)
+
       middle = (too_few + plan.layers) / 2
-      plan = @attempt(middle).plan_for(clamps) else {
+      thicker = @attempt(middle)
+      prove is_sound(@job, @curve, middle, thicker)
+      plan = thicker.plan_for(clamps) else {
         too_few = middle
         continue
       }
+
+      prove any found in thicker.plans { identical(found, plan) }
+      prove plan.layers == middle
     }
 
     return plan
@@ -154,7 +159,9 @@ fn Search.in_fewest_layers(edit self, clamps: Int) -> Plan {
 fn Search.attempt(edit self, layers: Layers) -> Attempt {
   proved require layers == 1 or layers * @job.stock.thinnest_layer <= @job.stock.thickness
 
-  claim identical(@job, old @job) and is_sound(@job, layers, result)
+  claim identical(@job, old @job)
+    and identical(@curve, old @curve)
+    and is_sound(@job, @curve, layers, result)
 
   if not @attempts.has(layers) { @attempts[layers] = attempt_with(@job, @curve, layers) }
   @attempts[layers]
@@ -169,11 +176,15 @@ data Attempt {
 
 data Reject { clamps: Int, refusal: Refusal }
 
-spec fn is_sound(job: Job, layers: Layers, attempt: Attempt) -> Bool {
-  every plan in attempt.plans { makes_the_rib(job, plan) and plan.layers == layers }
+spec fn is_sound(job: Job, curve: Wanted, layers: Layers, attempt: Attempt) -> Bool {
+  every plan in attempt.plans { makes_the_rib(job, curve, plan) and plan.layers == layers }
 }
 
 fn Attempt.plan_for(self, clamps: Int) -> Plan? {
+  claim if result is some(chosen) {
+    any plan in @plans { identical(plan, chosen) }
+  }
+
   @plans.first_where(plan => plan.clamp_count() <= clamps)
 }
 
@@ -205,7 +216,7 @@ fn aim_for(job: Job, layers: Layers) -> Aim {
 fn attempt_with(job: Job, curve: Wanted, layers: Layers) -> Attempt {
   proved require layers == 1 or layers * job.stock.thinnest_layer <= job.stock.thickness
 
-  claim is_sound(job, layers, result)
+  claim is_sound(job, curve, layers, result)
 
   var attempt = Attempt {}
   jig = form.lay_out(job, curve, layers) else return attempt
@@ -231,7 +242,9 @@ fn attempt_with(job: Job, curve: Wanted, layers: Layers) -> Attempt {
 fn checked_plan(job: Job, curve: Wanted, layers: Layers, jig: Form, trial: Trial) -> Plan {
   proved require layers == 1 or layers * job.stock.thinnest_layer <= job.stock.thickness
 
-  claim if succeeds { makes_the_rib(job, result) and result.layers == layers }
+  claim if succeeds and jig.is_for(job, curve, layers) and jig.gave(trial) {
+    makes_the_rib(job, curve, result) and result.layers == layers
+  }
 
   worst_miss = trial.worst_miss()
   if not (worst_miss <= inches.to_float(job.tolerance)) { fail Refusal.misses(worst_miss) }
@@ -271,6 +284,7 @@ fn checked_plan(job: Job, curve: Wanted, layers: Layers, jig: Form, trial: Trial
     ),
     run_on,
     outside: curve.outside,
+    basis: proof_only(Basis { jig, trial, positions }),
   }
 }
 
@@ -287,6 +301,7 @@ fn block_positions(jig: Form, trial: Trial) -> List<Point> {
 
 fn stations(positions: [Point], contacts: [Contact], stiffness: F64) -> List<Station> {
   claim result.size == contacts.size
+  claim every at in 0..contacts.size { identical(result[at].position, positions[at]) }
   claim every at in 0..contacts.size { (result[at].role is :clamped(_)) == contacts[at].pulls() }
   claim every at in 0..contacts.size {
     (result[at].role is :idle(_)) == (contacts[at] is :clear(_))
