@@ -42,6 +42,18 @@ fn stop(exit_code: u8, message: Str) -> u8 {
 }
 
 fn main() -> u8 {
+  // What's printed is the plan for the job that was read, so `plan.make`'s claims cover it.
+  claim before plan.make(order) {
+    any job.parse(_) returned parsed { identical(order, parsed) }
+  }
+
+  claim every plan.make(order) returned made {
+    if result == 0 { io.printed() == report.plan_text(order, made).bytes }
+  }
+
+  claim before io.with_stdout(_) { plan.make returned _ }
+  claim if plan.make failed { result == refused }
+
   options = cli.read<Options>("ribform") catch e { return cli.report(e) }
   bytes = io.reader_or_stdin(options.job.path()).read_all() catch e {
     return stop(bad_input, "{e}")
