@@ -47,6 +47,7 @@ fn main() -> u8 {
     any job.parse(_) returned parsed { identical(order, parsed) }
   }
 
+  claim after job.parse(_) returned _ { plan.make called }
   claim every plan.make(order) returned made {
     if result == 0 { io.printed() == report.plan_text(order, made).bytes }
   }
