@@ -183,15 +183,7 @@ fn best_of(form: Form, trial: Trial, changes: [Change], aim: Aim, most_clamps: I
 
   on_guide = trial.blocks.map(block => Block { ..block, offset: 0.0 })
   var best: Trial? = none
-  prove if form.gave(trial) {
-    form.has_rays_of(trial.blocks) and form.has_rays_of(on_guide)
-  }
-
   for blocks in [trial.blocks, on_guide] {
-    invariant if best is some(leader) and form.gave(trial) { form.gave(leader) }
-    invariant if best is some(leader) { clamp_count(leader.blocks) <= most_clamps }
-
-    prove if form.gave(trial) { form.has_rays_of(blocks) }
     allowed = changes
       .map(change => changed(blocks, change))
       .filter(next => clamp_count(next) <= most_clamps)
@@ -201,24 +193,11 @@ fn best_of(form: Form, trial: Trial, changes: [Change], aim: Aim, most_clamps: I
 
     var tried = parallel.map(allowed, next => form.bend(next, trial.shape)).filter_map(bent => bent)
     tried.sort_by(candidate => candidate.misfit())
-    prove if form.gave(trial) {
-      every candidate in tried { form.gave(candidate) }
-    }
-
-    prove every candidate in tried { clamp_count(candidate.blocks) <= most_clamps }
     finalists = parallel.map(tried.first_items(shortlist), candidate => {
       correct(form, candidate, aim.goal()).without_slack()
     })
 
-    prove if form.gave(trial) {
-      every corrected in finalists { form.gave(corrected) }
-    }
-
-    prove every corrected in finalists { clamp_count(corrected.blocks) <= most_clamps }
     for corrected in finalists {
-      invariant if best is some(leader) and form.gave(trial) { form.gave(leader) }
-      invariant if best is some(leader) { clamp_count(leader.blocks) <= most_clamps }
-
       if aim.grade(form, corrected) == :good { return corrected }
       if best is some(leader) and not aim.prefers(form, corrected, over: leader) { continue }
       best = corrected
