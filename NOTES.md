@@ -2,7 +2,11 @@
 
 ## Open questions
 
-None.
+1. Should a plan keep a margin for the solver's own error? Today it doesn't, so a plan that only just
+   meets its tolerance or its bending limit can be a hair past it: in trials, by 0.0005 in, and a
+   radius was off by 0.1%. A margin would refuse a few jobs that get a plan today.
+2. Should a form be avoided if it needs its blocks set finer than a thousandth of an inch? No shop can
+   do that. Today it's offered, with more decimal places.
 
 ## Rules that must always hold
 
