@@ -89,6 +89,15 @@ test "a strip that's held by its ends past a half circle slides off" {
   expect settle(guide, blocks, on_guide(guide, 13)) is none
 }
 
+// Two equal loops are in balance. But past about a half circle each, the least nudge would draw the
+// strip through the middle clamp, from one loop into the other.
+test "a strip that's in balance, but not stable, isn't at rest" {
+  (degrees, is_stable) = each((340.0, true), (364.0, false))
+  blocks = [0, 10, 60, 110, 120].map(ray => Block { ray, offset: 0.0, is_clamped: true })
+  guide = Guide(arc(10.0, degrees, 120))
+  expect (settle(guide, blocks, on_guide(guide, 5)) is not none) == is_stable
+}
+
 test "a strip that's pulled through the center of its bend isn't a solution" {
   (guide, even) = round_form(120.0, _ => true)
   blocks = even.map(block => Block { ..block, offset: -15.0 })
