@@ -121,7 +121,12 @@ fn Search.in_fewest_layers(edit self, clamps: Int) -> Plan {
   most = wood.most_layers(@job.stock)
   var too_few = 0, layers: Layers = 1
   loop {
+    // Without these steps, the proof takes a long search through the code of `attempt`.
+    invariant identical(@job, old @job) and identical(@curve, old @curve)
+    invariant 0 <= too_few < layers <= most
+
     attempt = @attempt(layers)
+    prove is_sound(@job, @curve, layers, attempt)
     var plan = attempt.plan_for(clamps) else {
       if not attempt.breaks_with(clamps) or layers == most { fail attempt.refusal_for(clamps) }
       too_few = layers
