@@ -99,6 +99,14 @@ test "points that were rounded to sixteenths don't force layers" {
   expect make(job).layers == 1
 }
 
+test "a wide gap among close points is bridged by a curve" {
+  set_time_limit(120s)
+  traced = arc(20.375, 120.0, 6000)
+  job = with_limit(job_for(traced[..2250] + traced[3750..]), 14_000_000)
+  plan = make(job)
+  expect plan.layers == 1 and plan.rib_length.is_near(20.375 * 120.0.to_radians(), 0.005)
+}
+
 test "spare clamps buy a closer rib, even if one block then stands well clear" {
   sixteenths = """
     0,0 32,0 64,2 96,6 127,11 159,17 190,25 220,34 251,43 282,52 313,61 343,70 375,77 406,82 438,84
