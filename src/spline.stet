@@ -8,10 +8,25 @@ import ./polyline { Point }
 pub fn through(points: [Point], steps: Int) -> List<Point>? {
   require points.size >= 2, steps >= 1
 
+  draw(points, _ => steps)
+}
+
+// The same curve in at least `pieces` pieces, for points that may be unevenly spaced. Each span
+// gets an equal share of them, or its share by length if that's more.
+pub fn finely_through(points: [Point], pieces: Size) -> List<Point>? {
+  require points.size >= 2, pieces >= 1
+
+  length = polyline.length(points)
+  equal_share = pieces.ceil_div(points.size - 1)
+  draw(points, chord => (F64(pieces) * chord / length).ceil().to_int_clamped(equal_share, pieces))
+}
+
+fn draw(points: [Point], steps_for: fn(F64) -> Int) -> List<Point>? {
   slopes = try slopes_at(points)
   var line: List<Point> = [points[0]]
   for at in 1..points.size {
     chord = (points[at] - points[at - 1]).length()
+    steps = steps_for(chord)
     for step in 1..=steps {
       ahead = F64(step) / F64(steps)
       behind = 1.0 - ahead

@@ -14,7 +14,7 @@ pub data Wanted { line: List<Point>, length: F64, outside: Side }
 pub fn through(points: Points, outside: Side?) -> Wanted? {
   first = vec2(inches.to_float(points[0].0), inches.to_float(points[0].1))
   knots = points.map(((x, y)) => vec2(inches.to_float(x), inches.to_float(y)) - first)
-  line = try spline.through(knots, 4000.ceil_div(knots.size))
+  line = try spline.finely_through(knots, 4000)
   side = outside else bulging_side(line)
   Wanted {
     line: if side == :left { line } else { line.map(point => vec2(point.x, -point.y)) },
