@@ -99,6 +99,18 @@ test "points that were rounded to sixteenths don't force layers" {
   expect make(job).layers == 1
 }
 
+fn rounded_to_sixteenths(line: [Point]) -> List<Point> {
+  line.map(point => vec2((16.0 * point.x).round(), (16.0 * point.y).round()).scale(1.0 / 16.0))
+}
+
+// The true curve's form has a radius of 18.5. One through every point has less than 7.
+test "nor do they if the blocks are as close as the points" {
+  set_time_limit(120s)
+  job = with_limit(job_for(rounded_to_sixteenths(arc(24.0, 30.0, 16))), 14_000_000)
+  expect 2 * bend_to_follow(form_for(job)).radius < 14_000_000
+  expect make(job).layers == 1
+}
+
 test "a wide gap among close points is bridged by a curve" {
   set_time_limit(120s)
   traced = arc(20.375, 120.0, 6000)
