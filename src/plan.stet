@@ -207,6 +207,9 @@ fn bend_to_follow(jig: Form) -> Bend {
   jig.tightest_bend(trial.shape.line)
 }
 
+// Whether the curve is so far past the limit that a search would only waste time.
+fn is_hopeless(jig: Form, aim: Aim) -> Bool { 2 * bend_to_follow(jig).radius < aim.least_radius }
+
 fn aim_for(job: Job, layers: Layers) -> Aim {
   Aim {
     tolerance: inches.to_float(job.tolerance),
@@ -226,7 +229,7 @@ fn attempt_with(job: Job, curve: Wanted, layers: Layers) -> Attempt {
   // The search can ease a bend a little, as it should one that comes of rounded measurements.
   needed = bend_to_follow(jig)
   if needed.radius < aim.least_radius { attempt.past_limit = Refusal.too_tight(layers, needed) }
-  if 2 * needed.radius < aim.least_radius { return attempt }
+  if is_hopeless(jig, aim) { return attempt }
 
   for trial in clamping.options(jig, aim) {
     plan = checked_plan(job, curve, layers, jig, trial) catch refusal {

@@ -111,6 +111,31 @@ test "nor do they if the blocks are as close as the points" {
   expect make(job).layers == 1
 }
 
+// The limit and the tolerance are just what one of the search's forms comes to.
+test "a number of layers isn't passed over if the search can make it work" (seed: u16) {
+  set_time_limit(120s)
+  var rng = random.new(seed)
+  smooth = if rng.chance(0.7) {
+    arc(10.0 + 20.0 * rng.float(), 20.0 + 30.0 * rng.float(), rng.between(8, 24))
+  } else {
+    wineglass(rng.between(10, 40))
+  }
+
+  rough = Job {
+    ..job_for(rounded_to_sixteenths(smooth)),
+    outside: Side.all[rng.below(2)],
+    blocks: rng.between(8, 14),
+  }
+
+  layers = rng.between(1, 3)
+  jig = form_for(rough, layers)
+  for trial in clamping.options(jig, Aim { tolerance: 0.125, least_radius: 100_000_000 }) {
+    radius = inches.Length.of(jig.tightest_bend(trial.shape.line).radius) else continue
+    aim = Aim { tolerance: trial.worst_miss(), least_radius: radius }
+    expect not is_hopeless(jig, aim)
+  }
+}
+
 test "a wide gap among close points is bridged by a curve" {
   set_time_limit(120s)
   traced = arc(20.375, 120.0, 6000)
