@@ -196,3 +196,22 @@ pub fn Form.tightest_bend(self, line: [Point]) -> Bend {
       else panic("a form has blocks"),
   }
 }
+
+// Any strip whose rib is within `tolerance` has to be bent at least this tightly somewhere.
+//
+// A curve sags from a chord by at most half its curvature times the half-length squared, and a rib
+// that's off at the chord's ends and middle saves only twice the tolerance of that sag.
+pub fn Form.easiest_radius(self, tolerance: F64) -> Distance {
+  spacing = @rib_length / F64(@target.size - 1)
+  var curvature = 0.0, reach = 4
+  while 2 * reach < @target.size {
+    for at in reach..@target.size - reach {
+      sag = (@target[at - reach].mix(@target[at + reach], 0.5) - @target[at]).length()
+      curvature = max(curvature, 2.0 * (sag - 2.0 * tolerance) / (F64(reach) * spacing).powi(2))
+    }
+
+    reach *= 2
+  }
+
+  inches.at_most(@kept_share / curvature)
+}

@@ -39,3 +39,11 @@ test "a rib with a hollow comes out close, solid or glued" {
   expect trial.worst_miss() < 0.05
   expect form.tightest_bend(trial.shape.line).nearest_block == 9
 }
+
+// This form's true radius is 15.625.
+test "no form is easier than the curve allows, less what the tolerance can hide" {
+  form = form_for(job_for(arc(20.375, 120.0, 12)))
+  expect 15_625_000 < form.easiest_radius(0.001) < 16_500_000
+  expect 16_500_000 < form.easiest_radius(0.125) < 20_000_000
+  expect form.easiest_radius(10.0) == inches.at_most(F64.infinity())
+}

@@ -207,8 +207,11 @@ fn bend_to_follow(jig: Form) -> Bend {
   jig.tightest_bend(trial.shape.line)
 }
 
-// Whether the curve is so far past the limit that a search would only waste time.
-fn is_hopeless(jig: Form, aim: Aim) -> Bool { 2 * bend_to_follow(jig).radius < aim.least_radius }
+// Whether every rib within the tolerance is so far past the limit that a search would only waste
+// time.
+fn is_hopeless(jig: Form, aim: Aim) -> Bool {
+  2 * jig.easiest_radius(aim.tolerance) < aim.least_radius
+}
 
 fn aim_for(job: Job, layers: Layers) -> Aim {
   Aim {
@@ -226,10 +229,12 @@ fn attempt_with(job: Job, curve: Wanted, layers: Layers) -> Attempt {
   jig = form.lay_out(job, curve, layers) else return attempt
   aim = aim_for(job, layers)
 
-  // The search can ease a bend a little, as it should one that comes of rounded measurements.
+  // The search can ease a bend, as it should one that comes of rounded measurements.
   needed = bend_to_follow(jig)
-  if needed.radius < aim.least_radius { attempt.past_limit = Refusal.too_tight(layers, needed) }
-  if is_hopeless(jig, aim) { return attempt }
+  if needed.radius < aim.least_radius {
+    attempt.past_limit = Refusal.too_tight(layers, needed)
+    if is_hopeless(jig, aim) { return attempt }
+  }
 
   for trial in clamping.options(jig, aim) {
     plan = checked_plan(job, curve, layers, jig, trial) catch refusal {
