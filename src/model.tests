@@ -194,3 +194,11 @@ test "the form as printed has the printed gaps" {
   set_time_limit(120s)
   expect checked_example(614).places > 3
 }
+
+// An overhang of 0 is refused, so this is what a builder who wants none would write.
+test "a rib with next to no overhang has the clamps that it needs" {
+  set_time_limit(120s)
+  Drawn { job, truth } = usual_job(8)
+  short = Job { ..job, overhang: 1000 }
+  check_plan(short, plan.make(short), truth)
+}
