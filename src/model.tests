@@ -202,3 +202,16 @@ test "a rib with next to no overhang has the clamps that it needs" {
   short = Job { ..job, overhang: 1000 }
   check_plan(short, plan.make(short), truth)
 }
+
+type Doublings = Int where 0 <= it <= 19
+
+test "so does one with any overhang, from a millionth of an inch to a half" (
+  seed: u16,
+  doublings: Doublings,
+) {
+  set_time_limit(120s)
+  Drawn { job, truth } = usual_job(seed)
+  short = Job { ..job, overhang: 2.pow(doublings) }
+  (shop, made) = with_enough_clamps(short) else return
+  check_plan(shop, made, truth)
+}
