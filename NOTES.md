@@ -33,6 +33,8 @@
 - The wanted curve is the rib's outside face, where the planking lies.
 - Blocks are spread evenly along the rib, with one at each of its ends, and one more at the tip of
   each overhang. They all stand on the rib's inside face, and a clamp holds the strip to a block.
+- An overhang that's shorter than 1/500 of the rib is lengthened to that, since the forces on a
+  shorter one can't be worked out.
 - A block is taken as a point of contact. The room that blocks and clamps take up isn't checked.
 - The wanted curve is a cubic spline through the points. Each end follows the circle through the
   three points there.

@@ -13,6 +13,10 @@ const pieces_per_span = 8
 const pieces_per_rib = 320
 const pieces_per_overhang = 32
 
+// This is a share of the rib's length. A force's rounding error goes by one over the cube of the
+// pieces' length, so on a much shorter overhang, a pull can't be told from a push.
+const shortest_overhang = 0.002
+
 // The guide is the wanted curve, overbent for springback, with an overhang at each end. There's a
 // block at the tip of each overhang, and the others are spread evenly from one end of the rib to
 // the other.
@@ -48,7 +52,7 @@ pub fn lay_out(job: Job, wanted: Wanted, layers: Layers) -> Form? {
   // those from rounded measurements.
   face = try spline.through(polyline.resample(wanted.line, wanted.length, spans), steps)
   overbent = polyline.scale_bends(polyline.offset(face, -thickness / 2.0), 1.0 / kept_share)
-  overhang = inches.to_float(job.overhang)
+  overhang = max(inches.to_float(job.overhang), shortest_overhang * wanted.length)
   line = with_overhang(with_overhang(overbent.reversed(), overhang).reversed(), overhang)
 
   var block_rays: List<Size> = [0]
