@@ -2,9 +2,9 @@
 import random
 import vectors { vec2 }
 import ./bench { Spot, Step, marks, marks_per_inch }
-import ./helpers { measured }
+import ./helpers { job_for, measured }
 import ./inches { at_most }
-import ./job { Job, Side, Stock, TestPiece }
+import ./job { BlockCount, Job, Side, Stock, TestPiece }
 
 // A half rib runs from the keel to the sheer, and a whole one from sheer to sheer.
 type Rib = half | whole | wall_sided
@@ -84,4 +84,16 @@ pub fn varied_job(seed: u16, most_blocks: Int) -> Drawn {
   }
 
   Drawn { job: varied, truth }
+}
+
+// The turn at the keel fades over about `keel` inches each way. The long straight sides take most
+// of the solver's pieces, and magnify its error in that turn.
+pub fn v_shaped_job(side: Int, keel: F64, blocks: BlockCount) -> Drawn {
+  steps = List.filled_by(2 * side * 50 + 1, step => {
+    from_keel = F64(step) / 50.0 - F64(side)
+    Step { length: 0.02, curvature: -0.8 / keel * (-(from_keel / keel).powi(2)).exp() }
+  })
+
+  truth = marks(steps, 0.0, 2 * side * marks_per_inch + 1)
+  Drawn { job: Job { ..job_for(truth, clamps: 3), blocks }, truth }
 }

@@ -4,8 +4,8 @@
 // strip, and compares it with the true curve that the job's points were measured from. It does so
 // once from the plan's exact data, and once from the text that the builder is given.
 import ./bench { Bench, Peg, Spot, marks_per_inch }
-import ./drawn { Drawn, usual_job, varied_job }
-import ./inches { to_float }
+import ./drawn { Drawn, usual_job, v_shaped_job, varied_job }
+import ./inches { at_most, to_float }
 import ./job { Job, Stock }
 import ./plan { Plan, Station }
 import ./printout
@@ -214,4 +214,32 @@ test "so does one with any overhang, from a millionth of an inch to a half" (
   short = Job { ..job, overhang: 2.pow(doublings) }
   (shop, made) = with_enough_clamps(short) else return
   check_plan(shop, made, truth)
+}
+
+// The margins are only for the model's own steps, and for its marks being spaced differently.
+fn check_limits_as_printed(job: Job, truth: [Spot]) {
+  (shop, made) = with_enough_clamps(job) else return
+  sheet = printout.read(report.plan_text(shop, made))
+  form = sheet.built()
+  rest = form.rest()
+  radius = 1.0 / rest.most_curvature - form.thickness / 2.0
+  expect radius * F64(sheet.layers) >= 0.9999 * to_float(job.stock.tightest_radius)
+  expect form.miss(rest, kept_share(job.stock, sheet.layers), truth)
+    <= 1.005 * to_float(job.tolerance)
+}
+
+fn at_its_limit(job: Job, made: Plan) -> Job {
+  tightest_radius = made.tightest.radius * made.layers
+  Job { ..job, stock: Stock { ..job.stock, tightest_radius } }
+}
+
+fn at_its_tolerance(job: Job, made: Plan) -> Job {
+  Job { ..job, tolerance: at_most(made.worst_miss) + 1 }
+}
+
+test "a V-shaped rib keeps a limit or a tolerance that the solver only just meets" {
+  set_time_limit(120s)
+  Drawn { job, truth } = v_shaped_job(side: 60, keel: each(4.0, 5.0), blocks: 18)
+  (shop, made) = with_enough_clamps(job) else panic("the job was refused")
+  check_limits_as_printed(each(at_its_limit(shop, made), at_its_tolerance(shop, made)), truth)
 }
