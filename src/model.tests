@@ -3,6 +3,7 @@
 // The model builds the form from a plan's positions, and rests a strip on it. Then it relaxes that
 // strip, and compares it with the true curve that the job's points were measured from. It does so
 // once from the plan's exact data, and once from the text that the builder is given.
+import random
 import ./bench { Bench, Peg, Spot, marks_per_inch }
 import ./drawn { Drawn, usual_job, v_shaped_job, varied_job }
 import ./inches { at_most, to_float }
@@ -242,4 +243,18 @@ test "a V-shaped rib keeps a limit or a tolerance that the solver only just meet
   Drawn { job, truth } = v_shaped_job(side: 60, keel: each(4.0, 5.0), blocks: 18)
   (shop, made) = with_enough_clamps(job) else panic("the job was refused")
   check_limits_as_printed(each(at_its_limit(shop, made), at_its_tolerance(shop, made)), truth)
+}
+
+test "so does any rib" (seed: u16) {
+  set_time_limit(120s)
+  var rng = random.new(seed)
+  Drawn { job, truth } = if rng.chance(0.5) {
+    varied_job(seed, most_blocks: 16)
+  } else {
+    v_shaped_job(rng.between(20, 50), keel: 4.0 + 3.0 * rng.float(), blocks: rng.between(12, 18))
+  }
+
+  (shop, made) = with_enough_clamps(job) else return
+  check_limits_as_printed(at_its_limit(shop, made), truth)
+  check_limits_as_printed(at_its_tolerance(shop, made), truth)
 }
