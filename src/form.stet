@@ -169,6 +169,21 @@ pub fn Form.shifted(self, trial: Trial, shifts: [Point]) -> Trial? {
   @bend(blocks, trial.shape)
 }
 
+// Makes the trial again with each piece cut in two, on a form whose guide is the trial's own strip.
+pub fn Form.cut_finer(self, trial: Trial) -> (Form, Trial)? {
+  guide = Guide(try spline.through(trial.shape.line, 2))
+  finer = Form { ..self, guide, block_rays: @block_rays.map(ray => 2 * ray) }
+  contacts = trial.shape.contacts
+  blocks = List.filled_by(trial.blocks.size, at => Block {
+    ..trial.blocks[at],
+    ray: finer.block_rays[at],
+    offset: -contacts[at].gap(),
+  })
+
+  start = Shape { ..strip.on_guide(finer.guide, blocks.size), contacts }
+  (finer, try finer.bend(blocks, start))
+}
+
 // The outside face from the second block to the last, once the clamps are off.
 fn Form.released_face(self, line: [Point]) -> List<Point> {
   polyline.offset(polyline.scale_bends(line[@block_rays[1]..], @kept_share), @thickness / 2.0)

@@ -3,6 +3,7 @@
 // The search is a heuristic, which may do better with few clamps than with many. So it's run for
 // every size of shop, whatever the job says, and the shop then takes the best plan that it has the
 // clamps for.
+import ./caution { Figures }
 import ./clamping { Aim }
 import ./clearance
 import ./form { Bend, Form, Trial }
@@ -255,16 +256,15 @@ fn checked_plan(job: Job, curve: Wanted, layers: Layers, jig: Form, trial: Trial
     makes_the_rib(job, curve, result) and result.layers == layers
   }
 
-  worst_miss = trial.worst_miss()
-  if not (worst_miss <= inches.to_float(job.tolerance)) { fail Refusal.misses(worst_miss) }
-
   line = trial.shape.line
-  tightest = jig.tightest_bend(line)
-  if tightest.radius < wood.least_radius(job.stock, layers) {
-    fail Refusal.too_tight(layers, tightest)
-  }
+  aim = aim_for(job, layers)
+  found = Figures { worst_miss: trial.worst_miss(), tightest: jig.tightest_bend(line) }
+  check_figures(found, aim, layers)
 
   positions = block_positions(jig, trial)
+  safe = caution.figures(jig, trial, positions) else fail Refusal.not_held
+  check_figures(safe, aim, layers)
+
   run_on = jig.run_on(line)
   if not clearance.is_clear(
     polyline.extended(line, run_on),
@@ -275,6 +275,12 @@ fn checked_plan(job: Job, curve: Wanted, layers: Layers, jig: Form, trial: Trial
     fail Refusal.collides
   }
 
+  // Rounding the positions mustn't use up what's allowed for the solver's error.
+  aim_for_rounding = Aim {
+    tolerance: aim.tolerance - (safe.worst_miss - found.worst_miss),
+    least_radius: aim.least_radius + (found.tightest.radius - safe.tightest.radius),
+  }
+
   half = jig.thickness / 2.0
   Plan {
     layers,
@@ -283,9 +289,9 @@ fn checked_plan(job: Job, curve: Wanted, layers: Layers, jig: Form, trial: Trial
       trial.shape.contacts,
       wood.stiffness(job.stock, layers),
     ),
-    places: rounding.places_needed(jig, trial, positions, aim_for(job, layers)),
-    tightest,
-    worst_miss,
+    places: rounding.places_needed(jig, trial, positions, aim_for_rounding),
+    tightest: safe.tightest,
+    worst_miss: safe.worst_miss,
     rib_length: curve.length,
     strip_length: run_on + max(
       polyline.length(polyline.offset(line, half)),
@@ -295,6 +301,14 @@ fn checked_plan(job: Job, curve: Wanted, layers: Layers, jig: Form, trial: Trial
     outside: curve.outside,
     basis: proof_only(Basis { jig, trial, positions }),
   }
+}
+
+fn check_figures(figures: Figures, aim: Aim, layers: Layers) {
+  claim succeeds
+    == (figures.worst_miss <= aim.tolerance and figures.tightest.radius >= aim.least_radius)
+
+  if not (figures.worst_miss <= aim.tolerance) { fail Refusal.misses(figures.worst_miss) }
+  if figures.tightest.radius < aim.least_radius { fail Refusal.too_tight(layers, figures.tightest) }
 }
 
 // Each block is square across from its own point of the strip. That's so for an idle one too, so

@@ -30,6 +30,13 @@ test "a straight rib needs no clamps and no force" {
   expect plan.stations.all(station => station.role == :pushes(0.0))
 }
 
+test "a straight rib gets a plan, whichever way it's drawn" {
+  set_time_limit(120s)
+  end = polyline.direction(0.3 * F64(each(0..20))).scale(40.0)
+  job = job_for([vec2(0.0, 0.0), end.scale(0.5), end])
+  expect make(Job { ..job, blocks: 5, overhang: 250_000 }).worst_miss < 0.001
+}
+
 test "too few clamps are refused" {
   expect make(job_for(arc(20.0, 120.0, 12), clamps: 1)) fails Refused { reason: :not_held, .. }
   expect make(job_for(arc(20.0, 120.0, 12), clamps: 2)) fails Refused { reason: :misses(_), .. }

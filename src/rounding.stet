@@ -11,7 +11,8 @@ import ./polyline { Point }
 import ./strip { Contact }
 
 // Lengths are only read to a millionth, so no more is printed.
-pub type Places = u8 where 3 <= it <= 6
+pub const most_places: u8 = 6
+pub type Places = u8 where 3 <= it <= most_places
 
 // Rounding may change a force by this share of the largest one, and a gap by this many inches.
 const force_slack = 0.05
@@ -30,8 +31,8 @@ pub fn on_baseline(points: [Point]) -> List<Point> {
 
 // The fewest decimal places at which the form still does what the plan says.
 pub fn places_needed(form: Form, trial: Trial, positions: [Point], aim: Aim) -> Places {
-  for places in u8(3)..6 {
-    rounded = form.shifted(trial, rounding_errors(positions, places)) else continue
+  for places in u8(3)..most_places {
+    rounded = form.shifted(trial, errors(positions, places)) else continue
 
     // The strip doesn't see the part of an error that's along it, so this is kept in hand for that.
     margin = 0.1.powi(places)
@@ -43,11 +44,11 @@ pub fn places_needed(form: Form, trial: Trial, positions: [Point], aim: Aim) -> 
     }
   }
 
-  6
+  most_places
 }
 
 // How far each block moves if its position on the baseline is rounded.
-fn rounding_errors(positions: [Point], places: u8) -> List<Point> {
+pub fn errors(positions: [Point], places: u8) -> List<Point> {
   back = polyline.direction(baseline_angle(positions))
   on_baseline(positions).map(exact => {
     (vec2(exact.x.round_to(places), exact.y.round_to(places)) - exact).rotate(back)
