@@ -97,3 +97,19 @@ pub fn v_shaped_job(side: Int, keel: F64, blocks: BlockCount) -> Drawn {
   truth = marks(steps, 0.0, 2 * side * marks_per_inch + 1)
   Drawn { job: Job { ..job_for(truth, clamps: 3), blocks }, truth }
 }
+
+// A round rib is bent hard right to its ends, so a short overhang's tip has great leverage.
+pub fn round_job(seed: u16) -> Drawn {
+  var rng = random.new(seed)
+  length = rng.between(20, 60)
+  turn = 1.0 + 2.0 * rng.float()
+  steps = List.filled(length + 1, Step { length: 1.0, curvature: -turn / F64(length) })
+  truth = marks(steps, 0.0, length * marks_per_inch + 1)
+  job = Job {
+    ..job_for(truth, clamps: rng.between(2, 6)),
+    blocks: rng.between(6, 12),
+    overhang: at_most(0.1 + 0.2 * rng.float()),
+  }
+
+  Drawn { job, truth }
+}

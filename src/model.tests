@@ -5,7 +5,7 @@
 // once from the plan's exact data, and once from the text that the builder is given.
 import random
 import ./bench { Bench, Peg, Spot, marks_per_inch }
-import ./drawn { Drawn, usual_job, v_shaped_job, varied_job }
+import ./drawn { Drawn, round_job, usual_job, v_shaped_job, varied_job }
 import ./inches { at_most, to_float }
 import ./job { Job, Stock }
 import ./plan { Plan, Station }
@@ -194,6 +194,13 @@ test "the form as printed has the printed forces, though its blocks are close to
 test "the form as printed has the printed gaps" {
   set_time_limit(120s)
   expect checked_example(614).places > 3
+}
+
+test "the form as printed has the printed miss, though its overhang is short" {
+  set_time_limit(120s)
+  Drawn { job, truth } = round_job(6)
+  (shop, made) = with_enough_clamps(job) else panic("the job was refused")
+  check_plan(shop, made, truth)
 }
 
 // An overhang of 0 is refused, so this is what a builder who wants none would write.
