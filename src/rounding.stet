@@ -29,8 +29,24 @@ pub fn on_baseline(points: [Point]) -> List<Point> {
   points.map(point => (point - points[0]).rotate(rotation))
 }
 
+// On the rounded blocks, the miss and the tightest bend are close to what they are on the exact
+// ones.
+pub spec fn keeps_the_figures(
+  form: Form,
+  trial: Trial,
+  positions: [Point],
+  places: Places,
+) -> Bool {
+  exact = inches.to_float(form.tightest_bend(trial.shape.line).radius)
+  form.shifted(trial, errors(positions, places)) is some(rounded)
+    and rounded.worst_miss().is_near(trial.worst_miss(), 0.004)
+    and inches.to_float(form.tightest_bend(rounded.shape.line).radius).is_near(exact, 0.015 * exact)
+}
+
 // The fewest decimal places at which the form still does what the plan says.
 pub fn places_needed(form: Form, trial: Trial, positions: [Point], aim: Aim) -> Places {
+  claim result == most_places or keeps_the_figures(form, trial, positions, result)
+
   for places in u8(3)..most_places {
     rounded = form.shifted(trial, errors(positions, places)) else continue
 
