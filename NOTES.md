@@ -57,7 +57,7 @@
 - Forces, gaps, the miss and the strip's length are rounded up, and the tightest radius down.
 - Positions are printed to a thousandth of an inch, or as much finer as it takes, down to a millionth,
   for the form as printed to keep the tolerance and the bending limit, with each force within 5% of
-  the largest, and each gap within 0.01 in.
+  the largest, each gap within 0.01 in, the miss within 0.004 in and the tightest radius within 1.5%.
 - Lengths are read to a millionth of an inch, and may be up to a million inches. A form has at most
   100 blocks, since the search's time grows steeply with them.
 - A usual job takes about a second at most, and one with 100 blocks about a minute at most.

@@ -18,6 +18,10 @@ pub type Places = u8 where 3 <= it <= most_places
 const force_slack = 0.05
 const gap_slack = 0.01
 
+// It may change the miss by this many inches, and the tightest radius by this share.
+const miss_slack = 0.004
+const radius_slack = 0.015
+
 fn baseline_angle(points: [Point]) -> F64 {
   baseline = points[points.size - 1] - points[0]
   baseline.y.atan2(baseline.x)
@@ -47,6 +51,7 @@ pub spec fn keeps_the_figures(
 pub fn places_needed(form: Form, trial: Trial, positions: [Point], aim: Aim) -> Places {
   claim result == most_places or keeps_the_figures(form, trial, positions, result)
 
+  exact_radius = inches.to_float(form.tightest_bend(trial.shape.line).radius)
   for places in u8(3)..most_places {
     rounded = form.shifted(trial, errors(positions, places)) else continue
 
@@ -55,6 +60,8 @@ pub fn places_needed(form: Form, trial: Trial, positions: [Point], aim: Aim) -> 
     radius = form.tightest_bend(rounded.shape.line).radius
     if rounded.worst_miss() + margin <= aim.tolerance
         and radius - inches.at_most(margin) >= aim.least_radius
+        and rounded.worst_miss().is_near(trial.worst_miss(), miss_slack)
+        and inches.to_float(radius).is_near(exact_radius, radius_slack * exact_radius)
         and contacts_agree(trial.shape.contacts, rounded.shape.contacts) {
       return places
     }
