@@ -53,7 +53,7 @@ fn main() -> u8 {
   }
 
   claim before io.with_stdout(_) { plan.make returned _ }
-  claim if plan.make failed { result == refused }
+  claim if plan.make failed { result == refused and io.printed() == "".bytes }
 
   options = cli.read<Options>("ribform") catch e { return cli.report(e) }
   bytes = io.reader_or_stdin(options.job.path()).read_all() catch e {

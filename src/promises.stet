@@ -1,5 +1,6 @@
 // What a builder is promised of every plan, as `plan.make` claims it. The rules are those of
 // NOTES.md, and are stated of the strip that the solver found, at every one of its points.
+import ./caution
 import ./clearance
 import ./form { Form, Trial }
 import ./inches
@@ -32,6 +33,7 @@ pub spec fn makes_the_rib(job: Job, curve: Wanted, plan: Plan) -> Bool {
     and nothing_collides(plan, basis)
     and wood_survives(job, plan, basis)
     and springs_back(job, curve, plan, basis)
+    and allows_for_error(plan, basis)
 }
 
 pub spec fn lists_each_block(job: Job, plan: Plan, basis: Basis) -> Bool {
@@ -89,4 +91,11 @@ pub spec fn springs_back(job: Job, curve: Wanted, plan: Plan, basis: Basis) -> B
     and identical(plan.rib_length, curve.length)
     and plan.outside == curve.outside
     and every miss in basis.trial.misses { miss.length() <= plan.worst_miss }
+}
+
+// The miss and the bend that are held to the job's limits include the solver's own error.
+pub spec fn allows_for_error(plan: Plan, basis: Basis) -> Bool {
+  caution.figures(basis.jig, basis.trial, basis.positions) is some(safe)
+    and plan.worst_miss >= safe.worst_miss
+    and plan.tightest.radius <= safe.tightest.radius
 }
