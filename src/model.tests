@@ -92,7 +92,7 @@ fn check_text(job: Job, text: Str, truth: [Spot]) {
   radius = 1.0 / rest.most_curvature - form.thickness / 2.0
   limit = to_float(stock.tightest_radius) / F64(sheet.layers)
   expect radius.is_near(sheet.radius, 0.02 * radius) and sheet.limit.is_near(limit, 1e-6)
-  expect radius >= 0.998 * limit
+  expect radius >= 0.9999 * limit
   expect rest.most_curvature_near(sheet.tightest_block) >= 0.98 * rest.most_curvature
 
   share = kept_share(stock, sheet.layers)
