@@ -2,11 +2,15 @@
 
 ## Open questions
 
-1. Should a plan keep a margin for the solver's own error? Today it doesn't, so a plan that only just
-   meets its tolerance or its bending limit can be a hair past it: in trials, by 0.0005 in, and a
-   radius was off by 0.1%. A margin would refuse a few jobs that get a plan today.
-2. Should a form be avoided if it needs its blocks set finer than a thousandth of an inch? No shop can
-   do that. Today it's offered, with more decimal places.
+1. Should a form be avoided if it needs its blocks set finer than a thousandth of an inch? No shop can
+   do that. Today it's offered, with more decimal places. That's about 3 in 100 drawn plans at the
+   default overhang and tolerance. Avoiding it would cost some of those a clamp, a layer or their plan.
+2. Should more layers be tried when the strip survives, but its form collides or misses? Layers spring
+   back less, so they sometimes get a plan, or save a clamp. That's about 3 in 100 drawn jobs. Today
+   they aren't tried, so a 290-degree hoop that's refused in good oak gets a plan in weaker wood.
+3. Should the wanted curve be faired, and not pass through every point? Today a point that's a
+   sixteenth from its neighbor sets the curve's direction there. One such point added to the dory puts
+   a wave in the rib and calls for two layers, with no warning.
 
 ## Rules that must always hold
 
@@ -33,8 +37,6 @@
 - The wanted curve is the rib's outside face, where the planking lies.
 - Blocks are spread evenly along the rib, with one at each of its ends, and one more at the tip of
   each overhang. They all stand on the rib's inside face, and a clamp holds the strip to a block.
-- An overhang that's shorter than 1/500 of the rib is lengthened to that, since the forces on a
-  shorter one can't be worked out.
 - A block is taken as a point of contact. The room that blocks and clamps take up isn't checked.
 - The wanted curve is a cubic spline through the points. Each end follows the circle through the
   three points there.
@@ -46,8 +48,11 @@
 - Layers are equal, and add up to the full thickness, with no allowance for the saw or the glue. With
   n layers, the limit on the radius is n times smaller, and the springback n² times smaller.
 - Layers are only used because of the bending limit, which covers the overhangs too. The plan has the
-  fewest that the search can make work.
-- A block that the strip touches with no force, as on a straight rib, isn't idle.
+  fewest that the search can make work. It goes on to more only while the strip would break.
+- A block that the strip touches with no force, as on a straight rib, isn't idle. A force that's too
+  small to tell from rounding, well under a hundredth of a pound on a usual rib, counts as none.
+- The miss and the tightest radius include an allowance for the solver's error, so a job that would
+  only just meet its tolerance or its limit can get another form, another layer or a refusal.
 - A shop may have any plan that the search finds for any shop, if it owns the clamps that the plan
   takes. It gets the one with the fewest layers, and then the closest rib. But if the shop has enough
   clamps for a rib within half the tolerance that stays near its blocks, a strip that stands far off
