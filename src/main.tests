@@ -114,3 +114,27 @@ test "a refusal names the fewest clamps that get a plan" with scenarios {
     expect result.stderr.ends_with(" It can be done with 2 clamps.\n")
   })
 }
+
+// The dory example in wood that has little bend to spare, with a point added after one of its own.
+fn run_dory_with(point: Str, after: Str) -> CommandResult {
+  job = dory_sample.utf8_lossy()
+    .replace("tightest-radius 6", "tightest-radius 12")
+    .replace("thinnest-layer 1/8", "thinnest-layer 5/8")
+    .replace("point {after}\n", "point {after}\npoint {point}\n")
+  run_command("-", input: job)
+}
+
+fn block_table(plan_text: Str) -> Text { plan_text.split_text("\n\n")[1] }
+
+test "a point that's close to another gets the dory's own form" with scenarios {
+  set_time_limit(120s)
+  (point, after) =
+    each(("8-1/8 11/16", "8 5/8"), ("15-1/16 2-5/8", "15 2-5/8"), ("21-1/16 6-5/8", "21 6-5/8"))
+
+  with_tool(() => {
+    result = run_dory_with(point, after)
+    expect result.exit_code == 0 and result.stdout.starts_with("Layers:     none needed.")
+    expect block_table(result.stdout)
+      == block_table(run_command("-", input: dory_sample.utf8_lossy()).stdout)
+  })
+}
