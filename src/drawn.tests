@@ -2,7 +2,7 @@
 import random
 import vectors { vec2 }
 import ./bench { Spot, Step, marks, marks_per_inch }
-import ./helpers { job_for, measured }
+import ./helpers { job_for, measured, rounded_to_sixteenths }
 import ./inches { at_most }
 import ./job { BlockCount, Job, Side, Stock, TestPiece }
 
@@ -64,6 +64,25 @@ fn job_with_defaults(edit rng: random.Rng, rib: Rib, marks_apart: Int) -> Drawn 
 pub fn usual_job(seed: u16) -> Drawn {
   var rng = random.new(seed)
   job_with_defaults(edit rng, :half, marks_apart: 2 * marks_per_inch)
+}
+
+// A usual job that's measured to sixteenths at every fourth inch, and the same job with more such
+// points, each less than an inch past one of those.
+pub fn sparse_and_crowded_jobs(seed: u16) -> (Job, Job) {
+  Drawn { job, truth } = usual_job(seed)
+  var rng = random.new(seed), sparse = List<Spot>(), crowded = List<Spot>()
+  spots = rounded_to_sixteenths(truth)
+  for stretch in spots[..spots.size - 1].chunks(4 * marks_per_inch) {
+    sparse.push(stretch[0])
+    crowded.push(stretch[0])
+    crowded.extend(stretch[1..marks_per_inch - 1].filter(_ => rng.chance(0.1)))
+  }
+
+  end = spots.last_items(1)
+  (
+    Job { ..job, points: measured(sparse + end), outside: :left },
+    Job { ..job, points: measured(crowded + end), outside: :left },
+  )
 }
 
 // Any kind of rib, with none of the optional settings at its default, in a shop that's often short

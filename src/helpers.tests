@@ -22,6 +22,10 @@ pub fn measured(line: [Point]) -> Points {
   line.map(point => (inches.at_most(point.x), inches.at_most(point.y)))
 }
 
+pub fn rounded_to_sixteenths(line: [Point]) -> List<Point> {
+  line.map(point => vec2((16.0 * point.x).round(), (16.0 * point.y).round()).scale(1.0 / 16.0))
+}
+
 // A strip 3/4 thick that's hard to break. Its test piece kept four fifths of its bend.
 pub fn job_for(line: [Point], clamps: Size = 100) -> Job {
   stock = Stock {

@@ -5,12 +5,14 @@
 // once from the plan's exact data, and once from the text that the builder is given.
 import random
 import ./bench { Bench, Peg, Spot, marks_per_inch }
-import ./drawn { Drawn, round_job, usual_job, v_shaped_job, varied_job }
+import ./drawn { Drawn, round_job, sparse_and_crowded_jobs, usual_job, v_shaped_job, varied_job }
 import ./inches { at_most, to_float }
 import ./job { Job, Stock }
 import ./plan { Plan, Station }
+import ./polyline
 import ./printout
 import ./report
+import ./wanted
 
 fn outward_force(station: Station) -> F64 {
   match station.role {
@@ -264,4 +266,23 @@ test "so does any rib" (seed: u16) {
   (shop, made) = with_enough_clamps(job) else return
   check_limits_as_printed(at_its_limit(shop, made), truth)
   check_limits_as_printed(at_its_tolerance(shop, made), truth)
+}
+
+// Marks along the curve that's drawn through a job's points.
+fn marks_of(job: Job) -> List<Spot> {
+  curve = wanted.through(job.points, job.outside) else panic("no curve")
+  steps = (curve.length * F64(marks_per_inch)).floor().to_int() else panic("no length")
+  polyline.resample(curve.line, F64(steps) / F64(marks_per_inch), steps)
+}
+
+test "points that crowd the others cost no layer, and put no wave in the rib" (seed: u16) {
+  set_time_limit(120s)
+  (sparse, crowded) = sparse_and_crowded_jobs(seed)
+  made = plan.make(crowded)
+  expect made.layers <= plan.make(sparse).layers
+
+  sheet = printout.read(report.plan_text(crowded, made))
+  form = sheet.built()
+  miss = form.miss(form.rest(), kept_share(crowded.stock, sheet.layers), marks_of(sparse))
+  expect miss <= sheet.miss + 0.006
 }

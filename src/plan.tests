@@ -1,6 +1,6 @@
 import random
 import vectors { vec2 }
-import ./helpers { arc, form_for, is_within_percent, job_for, wineglass }
+import ./helpers { arc, form_for, is_within_percent, job_for, rounded_to_sixteenths, wineglass }
 import ./job { Stock, TestPiece }
 
 fn with_limit(job: Job, tightest_radius: inches.Length) -> Job {
@@ -104,10 +104,6 @@ test "points that were rounded to sixteenths don't force layers" {
   job = Job { ..plain, stock: Stock { ..plain.stock, thickness: 920_000 } }
   expect bend_to_follow(form_for(job)).radius < 12_600_000
   expect make(job).layers == 1
-}
-
-fn rounded_to_sixteenths(line: [Point]) -> List<Point> {
-  line.map(point => vec2((16.0 * point.x).round(), (16.0 * point.y).round()).scale(1.0 / 16.0))
 }
 
 // The true curve's form has a radius of 18.5. One through every point has less than 7.
