@@ -8,9 +8,6 @@
 2. Should more layers be tried when the strip survives, but its form collides or misses? Layers spring
    back less, so they sometimes get a plan, or save a clamp. That's about 3 in 100 drawn jobs. Today
    they aren't tried, so a 290-degree hoop that's refused in good oak gets a plan in weaker wood.
-3. Should the wanted curve be faired, and not pass through every point? Today a point that's a
-   sixteenth from its neighbor sets the curve's direction there. One such point added to the dory puts
-   a wave in the rib and calls for two layers, with no warning.
 
 ## Rules that must always hold
 
@@ -25,6 +22,7 @@
 7. Owning more clamps never costs me a plan, or another layer.
 8. What a refusal says about clamps is true, and the number that it names is the fewest that gets a
    plan, in any number of layers. It names none only when no number gets a plan.
+9. The curve is the one through the kept points alone, however many others I gave.
 
 ## Other rules
 
@@ -38,8 +36,8 @@
 - Blocks are spread evenly along the rib, with one at each of its ends, and one more at the tip of
   each overhang. They all stand on the rib's inside face, and a clamp holds the strip to a block.
 - A block is taken as a point of contact. The room that blocks and clamps take up isn't checked.
-- The wanted curve is a cubic spline through the points. Each end follows the circle through the
-  three points there.
+- The wanted curve is a cubic spline through the points that are kept, and isn't otherwise faired.
+  Each end follows the circle through the three points there.
 - If the outside is on the right of the points, the form is their mirror image. It's the same rib,
   turned over.
 - The miss is measured with the released rib slid and turned to fit the curve best.

@@ -48,6 +48,6 @@ pub fn wineglass(steps: Int) -> List<Point> {
 }
 
 pub fn form_for(job: Job, layers: wood.Layers = 1) -> Form {
-  curve = wanted.through(job.points, job.outside) else panic("no curve")
+  curve = wanted.through(job.points, job.outside) catch _ { panic("no curve") }
   form.lay_out(job, curve, layers) else panic("no form")
 }

@@ -138,3 +138,14 @@ test "a point that's close to another gets the dory's own form" with scenarios {
       == block_table(run_command("-", input: dory_sample.utf8_lossy()).stdout)
   })
 }
+
+test "three points are too few if two of them are close" with scenarios {
+  with_tool(() => {
+    expect run_command("-", input: arch.replace("point 12 2", "point 15/16 0")) == CommandResult {
+      exit_code: 1,
+      stderr: "ribform: refused: the curve needs three points that aren't close together.\n",
+    }
+
+    expect run_command("-", input: arch.replace("point 12 2", "point 1 1/4")).exit_code == 0
+  })
+}

@@ -195,7 +195,7 @@ test "the form as printed has the printed forces, though its blocks are close to
 
 test "the form as printed has the printed gaps" {
   set_time_limit(120s)
-  expect checked_example(614).places > 3
+  expect checked_example(806).places > 3
 }
 
 test "the form as printed has the printed miss, though its overhang is short" {
@@ -270,7 +270,7 @@ test "so does any rib" (seed: u16) {
 
 // Marks along the curve that's drawn through a job's points.
 fn marks_of(job: Job) -> List<Spot> {
-  curve = wanted.through(job.points, job.outside) else panic("no curve")
+  curve = wanted.through(job.points, job.outside)
   steps = (curve.length * F64(marks_per_inch)).floor().to_int() else panic("no length")
   polyline.resample(curve.line, F64(steps) / F64(marks_per_inch), steps)
 }

@@ -41,7 +41,7 @@ pub data Plan {
 pub fn Plan.clamp_count(self) -> Int { @stations.count(station => station.role is :clamped(_)) }
 
 pub type Refusal =
-  | no_curve
+  | no_curve(wanted.Flaw)
   | too_tight(layers: Layers, bend: Bend)
   | not_held
   | collides
@@ -53,8 +53,10 @@ pub data Refused { reason: Refusal, clamps_that_would_do: Int? }
 pub fn make(job: Job) -> Plan {
   claim if succeeds { keeps_the_rules(job, result) }
 
-  curve = wanted.through(job.points, job.outside)
-    else fail Refused { reason: :no_curve, clamps_that_would_do: none }
+  curve = wanted.through(job.points, job.outside) catch flaw {
+    fail Refused { reason: :no_curve(flaw), clamps_that_would_do: none }
+  }
+
   found = survey(Job { ..job, clamps: job.blocks }, curve)
   found.best_for(job.clamps) else fail Refused {
     reason: found.refusals[min(job.clamps, job.blocks)],

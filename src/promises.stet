@@ -17,7 +17,7 @@ pub data Basis { jig: Form, trial: Trial, positions: List<Point> }
 
 pub spec fn keeps_the_rules(job: Job, plan: Plan) -> Bool {
   plan.stations.count(station => station.role is :clamped(_)) <= job.clamps
-    and wanted.through(job.points, job.outside) is some(curve)
+    and wanted.through(job.points, job.outside) returns curve
     and makes_the_rib(job, curve, plan)
 }
 

@@ -85,7 +85,8 @@ fn numbers_where(stations: [Station], is_wanted: fn(Role) -> Bool) -> Text {
 pub fn refusal_text(job: Job, refusal: Refusal) -> Text {
   shop = "{job.blocks} blocks and {job.clamps.with_noun("clamp", "clamps")}"
   match refusal {
-    :no_curve => "no smooth curve passes through the points. Check their order."
+    :no_curve(:too_few_points) => "the curve needs three points that aren't close together."
+    :no_curve(:not_smooth) => "no smooth curve passes through the points. Check their order."
     :too_tight(layers, bend) => {
       even = if layers > 1 { ", even as {layers} layers" } else { "" }
       "the strip would break{even}. It has to bend to {bend_text(bend)}, and the limit is {limit_text(job, layers)} in."
@@ -106,7 +107,7 @@ pub fn advice_text(refusal: Refusal, clamps_that_would_do: Int?) -> Text {
   match refusal {
     :not_held | :misses(_) =>
       " More clamps wouldn't help. Check the points, or try more blocks or a wider tolerance."
-    :no_curve | :too_tight(_, _) | :collides => ""
+    :no_curve(_) | :too_tight(_, _) | :collides => ""
   }
 }
 

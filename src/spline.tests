@@ -30,3 +30,9 @@ test "the curve passes through uneven points with no kink" {
 test "points that double straight back give no curve" {
   expect through([vec2(0.0, 0.0), vec2(4.0, 0.0), vec2(0.0, 0.0)], 4) is none
 }
+
+test "a wide gap among close points is drawn as finely as the rest" {
+  traced = arc(20.375, 120.0, 6000)
+  line = finely_through(traced[..2250] + traced[3750..], 4000) else panic("no curve")
+  expect polyline.length(line).is_near(20.375 * 120.0.to_radians(), 0.005)
+}

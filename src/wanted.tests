@@ -1,8 +1,9 @@
 import vectors { vec2 }
+import ./drawn { sparse_and_crowded_jobs }
 import ./helpers { measured }
 
 fn arch(rise: inches.Distance, outside: Side?) -> Wanted {
-  through([(5_000_000, 0), (15_000_000, rise), (25_000_000, 0)], outside) else panic("no curve")
+  through([(5_000_000, 0), (15_000_000, rise), (25_000_000, 0)], outside)
 }
 
 test "the outside is where the curve bulges, whichever way it's drawn" {
@@ -40,8 +41,14 @@ test "points on a circle give that circle, however they're spaced" (
     start += degrees
   }
 
-  line = (through(measured(points), :left) else panic("no curve")).line
+  line = through(measured(points), :left).line
   for at in 1..line.size {
     expect (line[at - 1].mix(line[at], 0.5) - vec2(0.0, -20.0)).length().is_near(20.0, 0.005)
   }
+}
+
+test "the curve is the one through the kept points alone" (seed: u16, outside: Side?) {
+  (sparse, crowded) = sparse_and_crowded_jobs(seed)
+  (expected, curve) = (through(sparse.points, outside), through(crowded.points, outside))
+  expect curve.line == expected.line and curve.outside == expected.outside
 }
