@@ -38,6 +38,8 @@
 - A block is taken as a point of contact. The room that blocks and clamps take up isn't checked.
 - The wanted curve is a cubic spline through the points that are kept, and isn't otherwise faired.
   Each end follows the circle through the three points there.
+- A left-out point's distance from the curve is taken to the nearest millionth of an inch, before it's
+  compared with the tolerance or with another's.
 - If the outside is on the right of the points, the form is their mirror image. It's the same rib,
   turned over.
 - The miss is measured with the released rib slid and turned to fit the curve best.

@@ -44,5 +44,7 @@ pub fn at_most(float_inches: F64) -> Distance {
   (float_inches * F64(per_inch)).floor().to_int_clamped(-1_000_000_000_000, 1_000_000_000_000)
 }
 
+pub fn nearest(float_inches: F64) -> Distance { at_most(float_inches + 0.5 / F64(per_inch)) }
+
 // Shows a length that the builder entered, or a share of one.
 pub fn show(distance: Distance) -> Text { to_float(distance).without_exponent() }

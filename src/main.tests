@@ -149,3 +149,37 @@ test "three points are too few if two of them are close" with scenarios {
     expect run_command("-", input: arch.replace("point 12 2", "point 1 1/4")).exit_code == 0
   })
 }
+
+test "a point that's left out and is off the curve is refused" with scenarios {
+  with_tool(() => {
+    expect run_dory_with("21-3/8 6-1/4", after: "21 6-5/8") == CommandResult {
+      exit_code: 1,
+      stderr: "ribform: refused: point 5 is 0.531 in off the curve through the others, and the tolerance is 0.125 in.\n",
+    }
+  })
+}
+
+fn run_arch_through(points: Str) -> CommandResult {
+  lines = points.words().map(pair => "point {pair.replace(",", " ")}\n")
+  run_command("-", input: arch.cut_text("point").0 + lines.join(""))
+}
+
+test "the furthest such point is named, or the first in a tie, with its distance rounded up"
+    with scenarios {
+  (points, message) = each(
+    ("0,0 1/4,0.2 12,0 12.3,-0.2501 24,0", "point 4 is 0.251 in off"),
+    ("0,0 0.1,0.3 12,0 12.3,-0.3 24,0", "point 2 is 0.300 in off"),
+    ("0,0 9,12 9.4,11.7 18,24 17.6,24.3 27,36", "point 3 is 0.500 in off"),
+    // 37.3783 from the center of an arch of 37
+    ("0,0 0.3,0.5 12,2 23.7,0.5 24,0", "point 2 is 0.379 in off"),
+    ("0,0 12,0 24.125001,0 24,0", "point 3 is 0.126 in off"),
+  )
+
+  with_tool(() => { expect run_arch_through(points).stderr.contains(message) })
+}
+
+test "a point that's exactly at the tolerance isn't off the curve" with scenarios {
+  with_tool(() => {
+    expect not run_arch_through("0,0 9,12 9.1,11.925 27,36").stderr.contains("off the curve")
+  })
+}

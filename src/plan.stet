@@ -42,6 +42,7 @@ pub fn Plan.clamp_count(self) -> Int { @stations.count(station => station.role i
 
 pub type Refusal =
   | no_curve(wanted.Flaw)
+  | stray_point(wanted.LeftOut)
   | too_tight(layers: Layers, bend: Bend)
   | not_held
   | collides
@@ -55,6 +56,10 @@ pub fn make(job: Job) -> Plan {
 
   curve = wanted.through(job.points, job.outside) catch flaw {
     fail Refused { reason: :no_curve(flaw), clamps_that_would_do: none }
+  }
+
+  if curve.furthest_left_out() is some(point) and point.off > job.tolerance {
+    fail Refused { reason: :stray_point(point), clamps_that_would_do: none }
   }
 
   found = survey(Job { ..job, clamps: job.blocks }, curve)

@@ -95,6 +95,30 @@ pub fn distance_to_piece(line: [Point], at: Int, point: Point) -> F64 {
   from.cross(piece).abs() / piece.length()
 }
 
+// How far each point is from the nearest place on the line.
+pub fn distances_to(line: [Point], points: [Point]) -> List<F64> {
+  along = distances(line)
+  points.map(point => least_distance(line, along, point, F64.infinity()))
+}
+
+// Returns `known` if no place on the line is nearer than that. It halves the line, and passes over
+// any part that's too short to come so near and still reach both of its ends.
+fn least_distance(line: [Point], along: [F64], point: Point, known: F64) -> F64 {
+  last = line.size - 1
+  if last == 1 { return min(known, distance_to_piece(line, 0, point)) }
+
+  (to_start, to_end) = ((line[0] - point).length(), (line[last] - point).length())
+  if to_start + to_end - (along[last] - along[0]) >= 2.0 * known { return known }
+
+  var least = known, halves = [(0, last / 2), (last / 2, last)]
+  if to_end < to_start { halves.reverse() }
+  for (from, to) in halves {
+    least = least_distance(line[from..to + 1], along[from..to + 1], point, least)
+  }
+
+  least
+}
+
 // Whether the line comes back to within `clearance` of itself. It errs toward yes by the length of
 // one piece, so that a crossing between two points isn't missed.
 pub fn meets_itself(line: [Point], clearance: F64) -> Bool {

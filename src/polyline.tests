@@ -46,6 +46,23 @@ test "the distance to a piece is to its side or to an end, even if it has no len
   expect distance_to_piece(line, each(0, 1), vec2(13.0, 4.0)) == 5.0
 }
 
+type Corners = List<(i8, i8)> where it.size >= 2
+
+test "the distance to a line is to its nearest piece, however it winds" (
+  corners: Corners,
+  x: i8,
+  y: i8,
+) {
+  (line, point) = (corners.map(((across, up)) => vec2(F64(across), F64(up))), vec2(F64(x), F64(y)))
+  nearest = List.filled_by(line.size - 1, at => distance_to_piece(line, at, point)).min()
+  expect nearest is some(least) and distances_to(line, [point])[0].is_near(least, 1e-9)
+}
+
+test "the distance to a finely drawn arc is along its radius, or to an end" {
+  found = distances_to(arc(10.0, 180.0, 4000), [vec2(3.0, 4.0), vec2(-12.0, 5.0), vec2(13.0, -4.0)])
+  for at, expected in [5.0, 3.0, 5.0] { expect found[at].is_near(expected, 1e-6) }
+}
+
 test "a line meets itself if it crosses, or only comes too close" {
   expect not meets_itself(arc(10.0, 350.0, 200), 1.0)
   expect meets_itself(arc(10.0, 350.0, 200), 2.0)

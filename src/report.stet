@@ -87,6 +87,7 @@ pub fn refusal_text(job: Job, refusal: Refusal) -> Text {
   match refusal {
     :no_curve(:too_few_points) => "the curve needs three points that aren't close together."
     :no_curve(:not_smooth) => "no smooth curve passes through the points. Check their order."
+    :stray_point(point) => "point {point.number} is {fixed(inches.to_float(point.off.round_up(1000)), 3)} in off the curve through the others, and the tolerance is {inches.show(job.tolerance)} in."
     :too_tight(layers, bend) => {
       even = if layers > 1 { ", even as {layers} layers" } else { "" }
       "the strip would break{even}. It has to bend to {bend_text(bend)}, and the limit is {limit_text(job, layers)} in."
@@ -107,7 +108,7 @@ pub fn advice_text(refusal: Refusal, clamps_that_would_do: Int?) -> Text {
   match refusal {
     :not_held | :misses(_) =>
       " More clamps wouldn't help. Check the points, or try more blocks or a wider tolerance."
-    :no_curve(_) | :too_tight(_, _) | :collides => ""
+    :no_curve(_) | :stray_point(_) | :too_tight(_, _) | :collides => ""
   }
 }
 

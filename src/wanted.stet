@@ -1,6 +1,6 @@
 // The curve that the rib's outside face should have.
 import vectors { vec2 }
-import ./inches
+import ./inches { Distance }
 import ./job { Points, Side }
 import ./polyline { Point }
 import ./spline
@@ -8,7 +8,15 @@ import ./thinning
 
 // The outside is always on the left of `line`. If it was on the right of the builder's points, the
 // line is their mirror image, which is the same rib turned over.
-pub data Wanted { line: List<Point>, length: F64, outside: Side }
+pub data Wanted { line: List<Point>, length: F64, outside: Side, left_out: List<LeftOut> }
+
+// A given point that the curve isn't drawn through. It's numbered from 1, and is moved and mirrored
+// along with the line. `off` is its distance from the line, to the nearest millionth, so that
+// rounding error neither breaks a tie nor puts it past a tolerance that it's exactly at.
+pub data LeftOut { number: Int, position: Point, off: Distance }
+
+// The first of them, in a tie.
+pub fn Wanted.furthest_left_out(self) -> LeftOut? { @left_out.max_by(point => point.off) }
 
 // Why no curve can be drawn.
 pub type Flaw = too_few_points | not_smooth
@@ -23,11 +31,28 @@ pub fn through(points: Points, outside: Side?) -> Wanted {
   given = points.map(((x, y)) => vec2(inches.to_float(x), inches.to_float(y)) - first)
   line = spline.finely_through(kept.map(at => given[at]), 4000) else fail Flaw.not_smooth
   side = outside else bulging_side(line)
+  drawn = with_outside_on_left(line, side)
   Wanted {
-    line: if side == :left { line } else { line.map(point => vec2(point.x, -point.y)) },
+    line: drawn,
     length: polyline.length(line),
     outside: side,
+    left_out: left_out(with_outside_on_left(given, side), kept, drawn),
   }
+}
+
+fn with_outside_on_left(points: [Point], outside: Side) -> List<Point> {
+  if outside == :left { copy points } else { points.map(point => vec2(point.x, -point.y)) }
+}
+
+fn left_out(given: [Point], kept: [Size], line: [Point]) -> List<LeftOut> {
+  is_kept = Set.of(kept)
+  others = List.filled_by(given.size, at => at).filter(at => not is_kept.has(at))
+  distances = polyline.distances_to(line, others.map(at => given[at]))
+  List.filled_by(others.size, at => LeftOut {
+    number: others[at] + 1,
+    position: given[others[at]],
+    off: inches.nearest(distances[at]),
+  })
 }
 
 // Goes by the sign of the area between the line and its chord. The line starts at the origin.
