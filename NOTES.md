@@ -38,11 +38,12 @@
 - A block is taken as a point of contact. The room that blocks and clamps take up isn't checked.
 - The wanted curve is a cubic spline through the points that are kept, and isn't otherwise faired.
   Each end follows the circle through the three points there.
-- A left-out point's distance from the curve is taken to the nearest millionth of an inch, before it's
-  compared with the tolerance or with another's.
+- A point's distance from the curve or the rib is taken to the nearest millionth of an inch, before
+  it's compared with the tolerance or with another's.
 - If the outside is on the right of the points, the form is their mirror image. It's the same rib,
   turned over.
-- The miss is measured with the released rib slid and turned to fit the curve best.
+- The miss is measured with the released rib slid and turned to fit the curve best. It isn't moved
+  toward a left-out point. A refusal's "misses the curve by" is that same miss, so it covers them too.
 - The search aims for half the tolerance, but accepts all of it. It leaves a clamp unused if the rib
   stays within that half, and the strip within half its thickness of every block.
 - Layers are equal, and add up to the full thickness, with no allowance for the saw or the glue. With

@@ -256,14 +256,31 @@ fn centered(spots: [Spot]) -> List<Spot> {
 }
 
 // Cuts the rib from the second peg on, lets it keep a share of each bend, and lays it on the marks
-// of the true curve. Returns the furthest that it's off.
-pub fn Bench.miss(self, rest: Rest, kept_share: F64, truth: [Spot]) -> F64 {
+// of the true curve. Returns the rib's own marks.
+pub fn Bench.rib(self, rest: Rest, kept_share: F64, truth: [Spot]) -> List<Spot> {
   steps = rest.relaxed(kept_share) + [Step { length: 100.0, curvature: 0.0 }]
   (a, b) = (centered(marks(steps, @thickness / 2.0, truth.size)), centered(truth))
   var turn = Spot.zero()
   for at, spot in a { turn += vec2(spot.dot(b[at]), spot.cross(b[at])) }
   rotation = heading(angle_of(turn))
-  List.filled_by(a.size, at => (a[at].rotate(rotation) - b[at]).length()).max() else panic("no rib")
+  a.map(spot => spot.rotate(rotation) + truth[0] - b[0])
+}
+
+// The furthest that the rib is off the true curve.
+pub fn Bench.miss(self, rest: Rest, kept_share: F64, truth: [Spot]) -> F64 {
+  rib = @rib(rest, kept_share, truth)
+  List.filled_by(rib.size, at => (rib[at] - truth[at]).length()).max() else panic("no rib")
+}
+
+// How far a spot is from the nearest place on a rib, between its marks or at one.
+pub fn distance_to(rib: [Spot], spot: Spot) -> F64 {
+  distances = List.filled_by(rib.size - 1, at => {
+    piece = rib[at + 1] - rib[at]
+    share = ((spot - rib[at]).dot(piece) / piece.length_squared()).clamp(0.0, 1.0)
+    (rib[at] + piece.scale(share) - spot).length()
+  })
+
+  distances.min() else panic("no rib")
 }
 
 fn pegs_at(spots: [(F64, F64)]) -> List<Peg> {

@@ -22,9 +22,8 @@ pub fn figures(form: Form, trial: Trial, positions: [Point]) -> Figures? {
 
   line = trial.shape.line
   bend = form.tightest_bend(line)
-  if is_all_but_straight(line) {
-    return Figures { worst_miss: trial.worst_miss(), tightest: bend }
-  }
+  own_miss = form.overall_miss(trial)
+  if is_all_but_straight(line) { return Figures { worst_miss: own_miss, tightest: bend } }
 
   (finer_form, on_blocks) = try form.cut_finer(trial)
   finer = try finer_form.shifted(on_blocks, rounding.errors(positions, rounding.most_places))
@@ -33,10 +32,14 @@ pub fn figures(form: Form, trial: Trial, positions: [Point]) -> Figures? {
     finer.misses[at].length() + error_left * (finer.misses[at] - trial.misses[at]).length()
   })
 
-  worst_miss = misses.max() else panic("a rib has points")
+  (before, after) = (form.point_misses(trial), form.point_misses(finer))
+  point_misses =
+    List.filled_by(after.size, at => after[at] + error_left * (after[at] - before[at]).abs())
+
+  worst_miss = (misses + point_misses).max() else panic("a rib has points")
   radius = radius_at_worst(bend.radius, finer_form.tightest_bend(finer.shape.line).radius)
   Figures {
-    worst_miss: max(worst_miss, trial.worst_miss()),
+    worst_miss: max(worst_miss, own_miss),
     tightest: Bend { ..bend, radius: min(radius, bend.radius) },
   }
 }

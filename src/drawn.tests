@@ -85,6 +85,22 @@ pub fn sparse_and_crowded_jobs(seed: u16) -> (Job, Job) {
   )
 }
 
+// A usual job with one more point beside one of its own, which is off the true curve by up to the
+// tolerance, on either side.
+pub fn job_with_odd_point(seed: u16) -> Drawn {
+  Drawn { job, truth } = usual_job(seed)
+  var rng = random.new(seed), spots = truth.chunks(2 * marks_per_inch).map(chunk => chunk[0])
+  after = rng.below(spots.size - 1)
+  mark = 2 * marks_per_inch * after + rng.between(1, 6)
+  across = (truth[mark + 1] - truth[mark - 1]).perpendicular()
+  off = (0.06 + 0.06 * rng.float()) * if rng.chance(0.5) { 1.0 } else { -1.0 }
+  spots.insert(after + 1, truth[mark] + across.scale(off / across.length()))
+
+  flip = if job.outside == :right { -1.0 } else { 1.0 }
+  points = measured(spots.map(spot => vec2(7.0 + spot.x, flip * spot.y - 3.0)))
+  Drawn { job: Job { ..job, points }, truth }
+}
+
 // Any kind of rib, with none of the optional settings at its default, in a shop that's often short
 // of clamps. Some can't be done.
 pub fn varied_job(seed: u16, most_blocks: Int) -> Drawn {

@@ -5,7 +5,7 @@ import ./job { Job }
 import ./polyline { Point }
 import ./spline
 import ./strip { Block, Shape, clamp_count }
-import ./wanted { Wanted }
+import ./wanted { Wanted, fine_pieces }
 import ./wood { Layers }
 
 // The strip is cut into pieces at least this fine, in each span and over the whole rib.
@@ -27,6 +27,7 @@ pub type Form {
   pub readonly kept_share: F64,
   rib_length: F64,
   target: List<Point>,
+  points: List<Point>,  // The builder's own, which the rib is measured against too.
 }
 
 // The form has the job's blocks and wood, and measures a rib against the whole of the wanted curve.
@@ -37,6 +38,7 @@ pub spec fn Form.is_for(self, job: Job, wanted: Wanted, layers: Layers) -> Bool 
     and identical(@rib_length, wanted.length)
     and @target.size > 320
     and identical(@target, polyline.resample(wanted.line, wanted.length, @target.size - 1))
+    and identical(@points, wanted.left_out.map(point => point.position))
 }
 
 // Returns none if the blocks are too few to follow the curve at all.
@@ -65,6 +67,7 @@ pub fn lay_out(job: Job, wanted: Wanted, layers: Layers) -> Form? {
     kept_share,
     rib_length: wanted.length,
     target: polyline.resample(wanted.line, wanted.length, spans * steps),
+    points: wanted.left_out.map(point => point.position),
   }
 }
 
@@ -155,6 +158,21 @@ fn Form.misses(self, line: [Point]) -> List<Point> {
   face = @released_face(line)
   rib = polyline.laid_on(polyline.resample(face, @rib_length, @target.size - 1), @target)
   List.filled_by(rib.size, at => rib[at] - @target[at])
+}
+
+// How far each of the builder's points is from the nearest place on the trial's rib.
+pub fn Form.point_misses(self, trial: Trial) -> List<F64> {
+  rib = List.filled_by(@target.size, at => @target[at] + trial.misses[at])
+
+  // Straight pieces would cut across the rib's bends, so they're only for one that doubles back.
+  face = spline.finely_through(rib, fine_pieces) else rib
+  polyline.distances_to(face, @points).map(distance => inches.to_float(inches.nearest(distance)))
+}
+
+// The furthest that the rib is from the curve, or from any of those points.
+pub fn Form.overall_miss(self, trial: Trial) -> F64 {
+  misses = [trial.worst_miss()] + @point_misses(trial)
+  misses.max() else panic("there's at least one")
 }
 
 // Bends the strip again, with each block moved by a very little.

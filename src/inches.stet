@@ -44,6 +44,8 @@ pub fn at_most(float_inches: F64) -> Distance {
   (float_inches * F64(per_inch)).floor().to_int_clamped(-1_000_000_000_000, 1_000_000_000_000)
 }
 
+// A distance that's worked out is rounded this way, so that its error neither breaks a tie nor puts
+// it past a limit that it's exactly at.
 pub fn nearest(float_inches: F64) -> Distance { at_most(float_inches + 0.5 / F64(per_inch)) }
 
 // Shows a length that the builder entered, or a share of one.

@@ -128,12 +128,17 @@ fn block_table(plan_text: Str) -> Text { plan_text.split_text("\n\n")[1] }
 
 test "a point that's close to another gets the dory's own form" with scenarios {
   set_time_limit(120s)
-  (point, after) =
-    each(("8-1/8 11/16", "8 5/8"), ("15-1/16 2-5/8", "15 2-5/8"), ("21-1/16 6-5/8", "21 6-5/8"))
+  (point, after, miss) = each(
+    ("8-1/8 11/16", "8 5/8", "0.047"),
+    ("15-1/16 2-5/8", "15 2-5/8", "0.025"),
+    ("21-1/16 6-5/8", "21 6-5/8", "0.051"),
+  )
 
   with_tool(() => {
     result = run_dory_with(point, after)
     expect result.exit_code == 0 and result.stdout.starts_with("Layers:     none needed.")
+    expect result.stdout.contains("within {miss} in")
+      and result.stdout.contains("7 of your 8 points")
     expect block_table(result.stdout)
       == block_table(run_command("-", input: dory_sample.utf8_lossy()).stdout)
   })
@@ -178,8 +183,40 @@ test "the furthest such point is named, or the first in a tie, with its distance
   with_tool(() => { expect run_arch_through(points).stderr.contains(message) })
 }
 
-test "a point that's exactly at the tolerance isn't off the curve" with scenarios {
+test "a point that's exactly at the tolerance gets a plan, if the rib is exact" with scenarios {
   with_tool(() => {
-    expect not run_arch_through("0,0 9,12 9.1,11.925 27,36").stderr.contains("off the curve")
+    expect run_arch_through("0,0 9,12 9.1,11.925 27,36").stdout.contains("within 0.125 in")
+  })
+}
+
+test "points close to both ends are left out, and the final one is kept" with scenarios {
+  set_time_limit(120s)
+  job = dory_sample.utf8_lossy().replace("point 0 0\n", "point 0 0\npoint 1/16 1/16\n")
+  with_tool(() => {
+    result = run_command("-", input: "{job.replace("radius 6", "radius 12")}point 27-13/16 26\n")
+    expect result.stdout.starts_with("Layers:     none needed.")
+    expect result.stdout.contains("7 of your 9 points")
+  })
+}
+
+test "a model's rib keeps points that are less than an inch apart" with scenarios {
+  job = """
+    width 1/8
+    thickness 1/32
+    tightest-radius 1/2
+    thinnest-layer 1/32
+    test-bent 2
+    test-relaxed 2-1/4
+    clamps 6
+    blocks 9
+    overhang 1/2
+    tolerance 1/64
+    point 0 0
+    point 3/4 1/8
+    point 1-1/2 0
+    """
+  with_tool(() => {
+    result = run_command("-", input: job)
+    expect result.exit_code == 0 and not result.stdout.contains("drawn through")
   })
 }

@@ -4,8 +4,12 @@
 // strip, and compares it with the true curve that the job's points were measured from. It does so
 // once from the plan's exact data, and once from the text that the builder is given.
 import random
-import ./bench { Bench, Peg, Spot, marks_per_inch }
-import ./drawn { Drawn, round_job, sparse_and_crowded_jobs, usual_job, v_shaped_job, varied_job }
+import vectors { vec2 }
+import ./bench { Bench, Peg, Rest, Spot, distance_to, marks_per_inch }
+import ./drawn {
+  Drawn, job_with_odd_point, round_job, sparse_and_crowded_jobs, usual_job, v_shaped_job,
+  varied_job,
+}
 import ./inches { at_most, to_float }
 import ./job { Job, Stock }
 import ./plan { Plan, Station }
@@ -42,6 +46,21 @@ fn kept_share(stock: Stock, layers: Int) -> F64 {
   1.0 - opened / (to_float(piece.relaxed) + to_float(stock.thickness) / 2.0) / F64(layers * layers)
 }
 
+// The furthest that the rib is from the true curve, or from any point that was given. The true
+// curve starts at the origin, with its outside on the left.
+fn overall_miss(job: Job, form: Bench, rest: Rest, share: F64, truth: [Spot]) -> F64 {
+  rib = form.rib(rest, share, truth)
+  (first_x, first_y) = job.points[0]
+  flip = if job.outside == :right { -1.0 } else { 1.0 }
+  var furthest = form.miss(rest, share, truth)
+  for (x, y) in job.points {
+    spot = vec2(to_float(x - first_x), flip * to_float(y - first_y))
+    furthest = max(furthest, distance_to(rib, spot))
+  }
+
+  furthest
+}
+
 fn check_data(job: Job, made: Plan, truth: [Spot]) {
   stock = job.stock
   expect made.stations.size == job.blocks
@@ -65,7 +84,8 @@ fn check_data(job: Job, made: Plan, truth: [Spot]) {
   expect radius.is_near(to_float(made.tightest.radius), 0.005 * radius)
   expect made.tightest.radius * made.layers >= stock.tightest_radius
 
-  expect form.miss(rest, kept_share(stock, made.layers), truth).is_near(made.worst_miss, 0.005)
+  miss = overall_miss(job, form, rest, kept_share(stock, made.layers), truth)
+  expect miss.is_near(made.worst_miss, 0.005)
   expect made.worst_miss <= to_float(job.tolerance)
 }
 
@@ -98,7 +118,7 @@ fn check_text(job: Job, text: Str, truth: [Spot]) {
   expect rest.most_curvature_near(sheet.tightest_block) >= 0.98 * rest.most_curvature
 
   share = kept_share(stock, sheet.layers)
-  miss = form.miss(rest, share, truth)
+  miss = overall_miss(job, form, rest, share, truth)
   expect sheet.kept_percent.is_near(100.0 * share, 0.051) and sheet.mark_block == 1
   expect sheet.rib_length.is_near(F64(truth.size - 1) / F64(marks_per_inch), 0.011)
   expect miss.is_near(sheet.miss, 0.006)
@@ -234,7 +254,7 @@ fn check_limits_as_printed(job: Job, truth: [Spot]) {
   rest = form.rest()
   radius = 1.0 / rest.most_curvature - form.thickness / 2.0
   expect radius * F64(sheet.layers) >= 0.9999 * to_float(job.stock.tightest_radius)
-  expect form.miss(rest, kept_share(job.stock, sheet.layers), truth)
+  expect overall_miss(job, form, rest, kept_share(job.stock, sheet.layers), truth)
     <= 1.005 * to_float(job.tolerance)
 }
 
@@ -285,4 +305,12 @@ test "points that crowd the others cost no layer, and put no wave in the rib" (s
   form = sheet.built()
   miss = form.miss(form.rest(), kept_share(crowded.stock, sheet.layers), marks_of(sparse))
   expect miss <= sheet.miss + 0.006
+}
+
+test "the miss covers a point that's left out, and is well off the curve" (seed: u16) {
+  set_time_limit(120s)
+  order = job_with_odd_point(seed)
+  (job, made) = with_enough_clamps(order.job) else return
+  expect made.points_left_out == 1
+  check_plan(job, made, order.truth)
 }

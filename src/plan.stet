@@ -35,6 +35,7 @@ pub data Plan {
   strip_length: F64,  // From the first block to the last, along the longer face, plus the run-on.
   run_on: F64,        // How far the rib goes past the last block, if it does.
   outside: Side,
+  points_left_out: Size,
   basis: ProofOnly<Basis?> = proof_only(none),
 }
 
@@ -265,7 +266,7 @@ fn checked_plan(job: Job, curve: Wanted, layers: Layers, jig: Form, trial: Trial
 
   line = trial.shape.line
   aim = aim_for(job, layers)
-  found = Figures { worst_miss: trial.worst_miss(), tightest: jig.tightest_bend(line) }
+  found = Figures { worst_miss: jig.overall_miss(trial), tightest: jig.tightest_bend(line) }
   check_figures(found, aim, layers)
 
   positions = block_positions(jig, trial)
@@ -306,6 +307,7 @@ fn checked_plan(job: Job, curve: Wanted, layers: Layers, jig: Form, trial: Trial
     ),
     run_on,
     outside: curve.outside,
+    points_left_out: curve.left_out.size,
     basis: proof_only(Basis { jig, trial, positions }),
   }
 }

@@ -64,9 +64,15 @@ fn summary_section(job: Job, plan: Plan) -> Text {
 
     Each position is where a block's rounded face meets the strip's inside face.
     The outside face is on the {plan.outside.name}, going from your first point to your last.
-    Forces are for {source} modulus of {modulus} psi.{glue_note}
+    {left_out_line(job, plan)}Forces are for {source} modulus of {modulus} psi.{glue_note}
 
     """
+}
+
+fn left_out_line(job: Job, plan: Plan) -> Text {
+  if plan.points_left_out == 0 { return "" }
+  given = job.points.size
+  "The curve is drawn through {given - plan.points_left_out} of your {given} points. The miss covers them all.\n"
 }
 
 fn numbers_where(stations: [Station], is_wanted: fn(Role) -> Bool) -> Text {

@@ -18,6 +18,7 @@ fn sample() -> Plan {
     strip_length: 42.01,
     run_on: 0.0,
     outside: :left,
+    points_left_out: 0,
   }
 }
 
@@ -54,6 +55,12 @@ test "a rib that ends past the last block says so" {
 test "positions have as many places as the plan needs" {
   text = plan_text(job_for(arc(20.0, 90.0, 2)), Plan { ..sample(), places: 4 })
   expect text.contains("\n    2  -1.5000  5.0004    140.0\n")
+}
+
+test "a plan says how many points its curve is drawn through, if any were left out" {
+  expect plan_text(job_for(arc(20.0, 90.0, 7)), Plan { ..sample(), points_left_out: 1 }).contains(
+    "your last.\nThe curve is drawn through 7 of your 8 points. The miss covers them all.\nForces are for"
+  )
 }
 
 test "each refusal's text" {

@@ -52,15 +52,21 @@ pub fn places_needed(form: Form, trial: Trial, positions: [Point], aim: Aim) -> 
   claim result == most_places or keeps_the_figures(form, trial, positions, result)
 
   exact_radius = inches.to_float(form.tightest_bend(trial.shape.line).radius)
+  exact_miss = form.overall_miss(trial)
   for places in u8(3)..most_places {
     rounded = form.shifted(trial, errors(positions, places)) else continue
 
     // The strip doesn't see the part of an error that's along it, so this is kept in hand for that.
     margin = 0.1.powi(places)
     radius = form.tightest_bend(rounded.shape.line).radius
-    if rounded.worst_miss() + margin <= aim.tolerance
+
+    // A point may set the miss, while the curve has the less room once its error is allowed for.
+    miss = form.overall_miss(rounded)
+    growth = max(miss - exact_miss, rounded.worst_miss() - trial.worst_miss())
+    if exact_miss + growth + margin <= aim.tolerance
         and radius - inches.at_most(margin) >= aim.least_radius
         and rounded.worst_miss().is_near(trial.worst_miss(), miss_slack)
+        and miss.is_near(exact_miss, miss_slack)
         and inches.to_float(radius).is_near(exact_radius, radius_slack * exact_radius)
         and contacts_agree(trial.shape.contacts, rounded.shape.contacts) {
       return places

@@ -6,13 +6,15 @@ import ./polyline { Point }
 import ./spline
 import ./thinning
 
+// A curve in this many straight pieces is within a few millionths of an inch of a usual rib.
+pub const fine_pieces = 4000
+
 // The outside is always on the left of `line`. If it was on the right of the builder's points, the
 // line is their mirror image, which is the same rib turned over.
 pub data Wanted { line: List<Point>, length: F64, outside: Side, left_out: List<LeftOut> }
 
 // A given point that the curve isn't drawn through. It's numbered from 1, and is moved and mirrored
-// along with the line. `off` is its distance from the line, to the nearest millionth, so that
-// rounding error neither breaks a tie nor puts it past a tolerance that it's exactly at.
+// along with the line. `off` is its distance from the line.
 pub data LeftOut { number: Int, position: Point, off: Distance }
 
 // The first of them, in a tie.
@@ -29,7 +31,7 @@ pub fn through(points: Points, outside: Side?) -> Wanted {
 
   first = vec2(inches.to_float(points[0].0), inches.to_float(points[0].1))
   given = points.map(((x, y)) => vec2(inches.to_float(x), inches.to_float(y)) - first)
-  line = spline.finely_through(kept.map(at => given[at]), 4000) else fail Flaw.not_smooth
+  line = spline.finely_through(kept.map(at => given[at]), fine_pieces) else fail Flaw.not_smooth
   side = outside else bulging_side(line)
   drawn = with_outside_on_left(line, side)
   Wanted {
