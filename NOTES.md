@@ -45,7 +45,8 @@
 - The miss is measured with the released rib slid and turned to fit the curve best. It isn't moved
   toward a left-out point. A refusal's "misses the curve by" is that same miss, so it covers them too.
 - The search aims for half the tolerance, but accepts all of it. It leaves a clamp unused if the rib
-  stays within that half, and the strip within half its thickness of every block.
+  stays within that half, and the strip within half its thickness of every block. With
+  left-out points, it also aims to use only half of the room between the furthest and the tolerance.
 - Layers are equal, and add up to the full thickness, with no allowance for the saw or the glue. With
   n layers, the limit on the radius is n times smaller, and the springback n² times smaller.
 - Layers are only used because of the bending limit, which covers the overhangs too. The plan has the

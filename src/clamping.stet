@@ -23,10 +23,9 @@ fn Aim.goal(self) -> F64 { @tolerance / 2.0 }
 type Grade = good | passable | too_tight | misses
 
 fn Aim.grade(self, form: Form, trial: Trial) -> Grade {
-  miss = trial.worst_miss()
-  if not (miss <= @tolerance) { return :misses }
+  if not form.is_within(trial, @tolerance) { return :misses }
   if form.tightest_bend(trial.shape.line).radius < @least_radius { return :too_tight }
-  if miss <= @goal() and follows_form(form, trial) { :good } else { :passable }
+  if form.meets_goal(trial, @goal()) and follows_form(form, trial) { :good } else { :passable }
 }
 
 // A strip that's bent in the open, far from most of its blocks, is only right if the wood is even.
@@ -44,6 +43,7 @@ fn Aim.rank(self, form: Form, trial: Trial, fewest_if_good: Int?) -> (Int, F64) 
   match grade {
     :passable if uses_spares => (Int(Grade.good), trial.worst_miss())
     :too_tight => (Int(grade), -inches.to_float(form.tightest_bend(trial.shape.line).radius))
+    :misses => (Int(grade), form.overall_miss(trial))
     else => (Int(grade), trial.worst_miss())
   }
 }

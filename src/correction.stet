@@ -18,7 +18,7 @@ const worthwhile_gain = 0.05  // A share of the misfit.
 // the working blocks can wander inches from the idle ones for a tiny gain.
 const tether = 3e-5
 
-// Stops once the worst miss is down to `goal`, since closer than that only chases small errors in
+// Stops once the rib meets `goal`, since closer than that only chases small errors in
 // the builder's points. The clamps stay on the blocks that they're on.
 pub fn correct(form: Form, take trial: Trial, goal: F64) -> Trial {
   claim clamp_count(result.blocks) == clamp_count((old trial).blocks)
@@ -26,7 +26,7 @@ pub fn correct(form: Form, take trial: Trial, goal: F64) -> Trial {
 
   var best = trial
   for _ in 0..max_rounds {
-    if best.worst_miss() <= goal { break }
+    if form.meets_goal(best, goal) { break }
     before = best.misfit()
     best = improved(form, best) else break
     if best.misfit() > before * (1.0 - worthwhile_gain) { break }

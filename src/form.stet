@@ -5,7 +5,7 @@ import ./job { Job }
 import ./polyline { Point }
 import ./spline
 import ./strip { Block, Shape, clamp_count }
-import ./wanted { Wanted, fine_pieces }
+import ./wanted { LeftOut, Wanted, fine_pieces }
 import ./wood { Layers }
 
 // The strip is cut into pieces at least this fine, in each span and over the whole rib.
@@ -27,7 +27,8 @@ pub type Form {
   pub readonly kept_share: F64,
   rib_length: F64,
   target: List<Point>,
-  points: List<Point>,  // The builder's own, which the rib is measured against too.
+  points: List<LeftOut>,  // The builder's own, which the rib is measured against too.
+  furthest_off: F64,      // The furthest that any of those is from the curve.
 }
 
 // The form has the job's blocks and wood, and measures a rib against the whole of the wanted curve.
@@ -38,7 +39,7 @@ pub spec fn Form.is_for(self, job: Job, wanted: Wanted, layers: Layers) -> Bool 
     and identical(@rib_length, wanted.length)
     and @target.size > 320
     and identical(@target, polyline.resample(wanted.line, wanted.length, @target.size - 1))
-    and identical(@points, wanted.left_out.map(point => point.position))
+    and identical(@points, wanted.left_out)
 }
 
 // Returns none if the blocks are too few to follow the curve at all.
@@ -67,7 +68,8 @@ pub fn lay_out(job: Job, wanted: Wanted, layers: Layers) -> Form? {
     kept_share,
     rib_length: wanted.length,
     target: polyline.resample(wanted.line, wanted.length, spans * steps),
-    points: wanted.left_out.map(point => point.position),
+    points: wanted.left_out,
+    furthest_off: inches.to_float(wanted.furthest_left_out()?.off else 0),
   }
 }
 
@@ -160,19 +162,38 @@ fn Form.misses(self, line: [Point]) -> List<Point> {
   List.filled_by(rib.size, at => rib[at] - @target[at])
 }
 
-// How far each of the builder's points is from the nearest place on the trial's rib.
-pub fn Form.point_misses(self, trial: Trial) -> List<F64> {
+// How far each point is from the nearest place on the trial's rib.
+fn Form.distances_to_rib(self, trial: Trial, points: [LeftOut]) -> List<F64> {
   rib = List.filled_by(@target.size, at => @target[at] + trial.misses[at])
 
   // Straight pieces would cut across the rib's bends, so they're only for one that doubles back.
   face = spline.finely_through(rib, fine_pieces) else rib
-  polyline.distances_to(face, @points).map(distance => inches.to_float(inches.nearest(distance)))
+  polyline.distances_to(face, points.map(point => point.position))
+    .map(distance => inches.to_float(inches.nearest(distance)))
 }
+
+pub fn Form.point_misses(self, trial: Trial) -> List<F64> { @distances_to_rib(trial, @points) }
 
 // The furthest that the rib is from the curve, or from any of those points.
 pub fn Form.overall_miss(self, trial: Trial) -> F64 {
   misses = [trial.worst_miss()] + @point_misses(trial)
   misses.max() else panic("there's at least one")
+}
+
+// Whether the overall miss is within `limit`, for the search. There may be a great many points, so
+// only those that the curve's miss leaves in doubt are measured.
+pub fn Form.is_within(self, trial: Trial, limit: F64) -> Bool {
+  miss = trial.worst_miss()
+  if not (miss <= limit) { return false }
+  if miss + @furthest_off <= limit { return true }
+  in_doubt = @points.filter(point => miss + inches.to_float(point.off) > limit)
+  @distances_to_rib(trial, in_doubt).all(distance => distance <= limit)
+}
+
+// `goal` is half the tolerance. The rib is within that of the curve, and likewise takes only half
+// of the room that the furthest point leaves.
+pub fn Form.meets_goal(self, trial: Trial, goal: F64) -> Bool {
+  trial.worst_miss() <= goal and @is_within(trial, goal + @furthest_off / 2.0)
 }
 
 // Bends the strip again, with each block moved by a very little.

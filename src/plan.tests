@@ -216,3 +216,14 @@ test "the answers for every size of shop agree" (seed: u16) {
 
   for named in advice { expect named == first_with_plan }
 }
+
+// Three clamps bring this rib within half the tolerance of its curve, which can be too far from
+// such a point.
+test "a left-out point that's nearly the tolerance off doesn't cost the plan" {
+  set_time_limit(120s)
+  (after, off) = (each(0, 3, 6), each(0.11, -0.11))
+  var points = arc(20.0, 120.0, 12)
+  points.insert(after + 1, points[after].rotate(polyline.direction(-0.01)).scale(1.0 + off / 20.0))
+  plan = make(Job { ..job_for(points), blocks: 11 })
+  expect plan.points_left_out == 1 and plan.layers == 1
+}

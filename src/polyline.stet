@@ -1,4 +1,5 @@
 // Geometry of a line that's given by closely spaced points. Every line has at least two.
+import parallel
 import vectors { Vec2, vec2 }
 
 pub type Point = Vec2<F64>
@@ -98,7 +99,7 @@ pub fn distance_to_piece(line: [Point], at: Int, point: Point) -> F64 {
 // How far each point is from the nearest place on the line.
 pub fn distances_to(line: [Point], points: [Point]) -> List<F64> {
   along = distances(line)
-  points.map(point => least_distance(line, along, point, F64.infinity()))
+  parallel.map(points, point => least_distance(line, along, point, F64.infinity()))
 }
 
 // Returns `known` if no place on the line is nearer than that. It halves the line, and passes over
