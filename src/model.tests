@@ -10,6 +10,7 @@ import ./drawn {
   Drawn, job_with_odd_point, round_job, sparse_and_crowded_jobs, usual_job, v_shaped_job,
   varied_job,
 }
+import ./helpers { arc, job_for }
 import ./inches { at_most, to_float }
 import ./job { Job, Stock }
 import ./plan { Plan, Station }
@@ -313,4 +314,21 @@ test "the miss covers a point that's left out, and is well off the curve" (seed:
   (job, made) = with_enough_clamps(order.job) else return
   expect made.points_left_out == 1
   check_plan(job, made, order.truth)
+}
+
+// A round rib with a point at every inch and a quarter, so none is left out. One is a tenth off.
+fn check_long_rib(points: Int, odd_one: Int) {
+  radius = 1.25 * F64(points)
+  var line = arc(radius, 1.0.to_degrees(), points)
+  line[odd_one] = line[odd_one].scale(1.0 + 0.1 / radius)
+  job = Job { ..job_for(line), blocks: 8 }
+  (shop, made) = with_enough_clamps(job) else panic("the job was refused")
+  form = bench_for(job.stock, made.layers, made.stations)
+  miss = overall_miss(shop, form, form.rest(), kept_share(job.stock, made.layers), marks_of(job))
+  expect made.points_left_out == 0 and miss.is_near(made.worst_miss, 0.005)
+}
+
+test "the miss covers a kept point, on a rib of 25 feet" {
+  set_time_limit(120s)
+  check_long_rib(points: 240, odd_one: 100)
 }
