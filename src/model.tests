@@ -332,3 +332,10 @@ test "the miss covers a kept point, on a rib of 25 feet" {
   set_time_limit(120s)
   check_long_rib(points: 240, odd_one: 100)
 }
+
+test "so does it for any kept point, on a rib of 10 to 40 feet" (seed: u16) {
+  set_time_limit(120s)
+  var rng = random.new(seed)
+  points = rng.between(100, 380)
+  check_long_rib(points, odd_one: rng.between(2, points - 2))
+}
