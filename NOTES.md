@@ -16,8 +16,8 @@
 3. My plan never needs more clamps than I own.
 4. No wood is bent past its limit. I get a whole number of layers, none thinner than I can cut, or
    I'm refused.
-5. When the clamps come off, the rib springs back to the curve I asked for, within my tolerance, or
-   I'm told that it can't be done.
+5. When the clamps come off, the rib is within the printed miss, and so within my tolerance, of the
+   curve and of every point that I gave, kept or not. Or else I'm told that it can't be done.
 6. The forces are those of a real strip at rest on those blocks, however far it's bent.
 7. Owning more clamps never costs me a plan, or another layer.
 8. What a refusal says about clamps is true, and the number that it names is the fewest that gets a

@@ -5,7 +5,7 @@ import ./job { Job }
 import ./polyline { Point }
 import ./spline
 import ./strip { Block, Shape, clamp_count }
-import ./wanted { LeftOut, Wanted, fine_pieces }
+import ./wanted { GivenPoint, Wanted, fine_pieces }
 import ./wood { Layers }
 
 // The strip is cut into pieces at least this fine, in each span and over the whole rib.
@@ -27,8 +27,8 @@ pub type Form {
   pub readonly kept_share: F64,
   rib_length: F64,
   target: List<Point>,
-  points: List<LeftOut>,  // The builder's own, which the rib is measured against too.
-  furthest_off: F64,      // The furthest that any of those is from the curve.
+  points: List<GivenPoint>,  // These may lie between the target's points, or off the curve.
+  furthest_off: F64,         // The furthest that any of those is from the curve.
 }
 
 // The form has the job's blocks and wood, and measures a rib against the whole of the wanted curve.
@@ -39,7 +39,7 @@ pub spec fn Form.is_for(self, job: Job, wanted: Wanted, layers: Layers) -> Bool 
     and identical(@rib_length, wanted.length)
     and @target.size > 320
     and identical(@target, polyline.resample(wanted.line, wanted.length, @target.size - 1))
-    and identical(@points, wanted.left_out)
+    and identical(@points, wanted.points)
 }
 
 // Returns none if the blocks are too few to follow the curve at all.
@@ -68,8 +68,8 @@ pub fn lay_out(job: Job, wanted: Wanted, layers: Layers) -> Form? {
     kept_share,
     rib_length: wanted.length,
     target: polyline.resample(wanted.line, wanted.length, spans * steps),
-    points: wanted.left_out,
-    furthest_off: inches.to_float(wanted.furthest_left_out()?.off else 0),
+    points: wanted.points,
+    furthest_off: inches.to_float(wanted.furthest_point().off),
   }
 }
 
@@ -163,7 +163,7 @@ fn Form.misses(self, line: [Point]) -> List<Point> {
 }
 
 // How far each point is from the nearest place on the trial's rib.
-fn Form.distances_to_rib(self, trial: Trial, points: [LeftOut]) -> List<F64> {
+fn Form.distances_to_rib(self, trial: Trial, points: [GivenPoint]) -> List<F64> {
   rib = List.filled_by(@target.size, at => @target[at] + trial.misses[at])
 
   // Straight pieces would cut across the rib's bends, so they're only for one that doubles back.
@@ -174,7 +174,7 @@ fn Form.distances_to_rib(self, trial: Trial, points: [LeftOut]) -> List<F64> {
 
 pub fn Form.point_misses(self, trial: Trial) -> List<F64> { @distances_to_rib(trial, @points) }
 
-// The furthest that the rib is from the curve, or from any of those points.
+// The furthest that the rib is from the curve, or from any of the builder's points.
 pub fn Form.overall_miss(self, trial: Trial) -> F64 {
   misses = [trial.worst_miss()] + @point_misses(trial)
   misses.max() else panic("there's at least one")

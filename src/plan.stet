@@ -43,7 +43,7 @@ pub fn Plan.clamp_count(self) -> Int { @stations.count(station => station.role i
 
 pub type Refusal =
   | no_curve(wanted.Flaw)
-  | stray_point(wanted.LeftOut)
+  | stray_point(wanted.GivenPoint)
   | too_tight(layers: Layers, bend: Bend)
   | not_held
   | collides
@@ -59,8 +59,9 @@ pub fn make(job: Job) -> Plan {
     fail Refused { reason: :no_curve(flaw), clamps_that_would_do: none }
   }
 
-  if curve.furthest_left_out() is some(point) and point.off > job.tolerance {
-    fail Refused { reason: :stray_point(point), clamps_that_would_do: none }
+  furthest = curve.furthest_point()
+  if furthest.off > job.tolerance {
+    fail Refused { reason: :stray_point(furthest), clamps_that_would_do: none }
   }
 
   found = survey(Job { ..job, clamps: job.blocks }, curve)
@@ -307,7 +308,7 @@ fn checked_plan(job: Job, curve: Wanted, layers: Layers, jig: Form, trial: Trial
     ),
     run_on,
     outside: curve.outside,
-    points_left_out: curve.left_out.size,
+    points_left_out: curve.points.size - curve.points_kept,
     basis: proof_only(Basis { jig, trial, positions }),
   }
 }

@@ -11,14 +11,22 @@ pub const fine_pieces = 4000
 
 // The outside is always on the left of `line`. If it was on the right of the builder's points, the
 // line is their mirror image, which is the same rib turned over.
-pub data Wanted { line: List<Point>, length: F64, outside: Side, left_out: List<LeftOut> }
+pub data Wanted {
+  line: List<Point>,
+  length: F64,
+  outside: Side,
+  points: List<GivenPoint>,
+  points_kept: Size,
+}
 
-// A given point that the curve isn't drawn through. It's numbered from 1, and is moved and mirrored
-// along with the line. `off` is its distance from the line.
-pub data LeftOut { number: Int, position: Point, off: Distance }
+// One of the builder's points, kept or not. It's numbered from 1, and is moved and mirrored along
+// with the line. `off` is its distance from the line, which is 0 if it was kept.
+pub data GivenPoint { number: Int, position: Point, off: Distance }
 
 // The first of them, in a tie.
-pub fn Wanted.furthest_left_out(self) -> LeftOut? { @left_out.max_by(point => point.off) }
+pub fn Wanted.furthest_point(self) -> GivenPoint {
+  @points.max_by(point => point.off) else panic("a curve has points")
+}
 
 // Why no curve can be drawn.
 pub type Flaw = too_few_points | not_smooth
@@ -38,7 +46,8 @@ pub fn through(points: Points, outside: Side?) -> Wanted {
     line: drawn,
     length: polyline.length(line),
     outside: side,
-    left_out: left_out(with_outside_on_left(given, side), kept, drawn),
+    points: measured_from(drawn, with_outside_on_left(given, side)),
+    points_kept: kept.size,
   }
 }
 
@@ -46,13 +55,11 @@ fn with_outside_on_left(points: [Point], outside: Side) -> List<Point> {
   if outside == :left { copy points } else { points.map(point => vec2(point.x, -point.y)) }
 }
 
-fn left_out(given: [Point], kept: [Size], line: [Point]) -> List<LeftOut> {
-  is_kept = Set.of(kept)
-  others = List.filled_by(given.size, at => at).filter(at => not is_kept.has(at))
-  distances = polyline.distances_to(line, others.map(at => given[at]))
-  List.filled_by(others.size, at => LeftOut {
-    number: others[at] + 1,
-    position: given[others[at]],
+fn measured_from(line: [Point], points: [Point]) -> List<GivenPoint> {
+  distances = polyline.distances_to(line, points)
+  List.filled_by(points.size, at => GivenPoint {
+    number: at + 1,
+    position: points[at],
     off: inches.nearest(distances[at]),
   })
 }
