@@ -16,6 +16,7 @@ const error_left = 0.5
 // plan ever prints them. Returns none if the finer strip won't rest on those.
 pub fn figures(form: Form, trial: Trial, positions: [Point]) -> Figures? {
   claim if result is some(safe) { not (safe.worst_miss < trial.worst_miss()) }
+  claim if result is some(safe) { not (safe.worst_miss < form.overall_miss(trial)) }
   claim if result is some(safe) {
     safe.tightest.radius <= form.tightest_bend(trial.shape.line).radius
   }

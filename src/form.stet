@@ -172,10 +172,17 @@ fn Form.distances_to_rib(self, trial: Trial, points: [GivenPoint]) -> List<F64> 
     .map(distance => inches.to_float(inches.nearest(distance)))
 }
 
-pub fn Form.point_misses(self, trial: Trial) -> List<F64> { @distances_to_rib(trial, @points) }
+pub fn Form.point_misses(self, trial: Trial) -> List<F64> {
+  claim result.size == @points.size
+
+  @distances_to_rib(trial, @points)
+}
 
 // The furthest that the rib is from the curve, or from any of the builder's points.
 pub fn Form.overall_miss(self, trial: Trial) -> F64 {
+  claim result.is_nan() or trial.worst_miss() <= result
+  claim result.is_nan() or every miss in @point_misses(trial) { miss <= result }
+
   misses = [trial.worst_miss()] + @point_misses(trial)
   misses.max() else panic("there's at least one")
 }

@@ -65,6 +65,11 @@ pub fn make(job: Job) -> Plan {
   }
 
   found = survey(Job { ..job, clamps: job.blocks }, curve)
+  prove every plan in found.plans { makes_the_rib(job, curve, plan) } by {
+    unfold makes_the_rib(job, curve, plan) 1
+    unfold makes_the_rib(Job { ..job, clamps: job.blocks }, curve, plan) 1
+  }
+
   found.best_for(job.clamps) else fail Refused {
     reason: found.refusals[min(job.clamps, job.blocks)],
     clamps_that_would_do: found.fewest_clamps(),
@@ -97,6 +102,10 @@ pub proof fn advice_is_true(job: Job, clamps: Size) {
 data Survey { plans: List<Plan> = [], refusals: Map<Int, Refusal> = Map() }
 
 fn Survey.best_for(self, clamps: Int) -> Plan? {
+  claim if result is some(chosen) {
+    any plan in @plans { identical(plan, chosen) }
+  }
+
   @plans.filter(plan => plan.clamp_count() <= clamps).min_by(plan => plan.layers)
 }
 
@@ -290,6 +299,8 @@ fn checked_plan(job: Job, curve: Wanted, layers: Layers, jig: Form, trial: Trial
     least_radius: aim.least_radius + (found.tightest.radius - safe.tightest.radius),
   }
 
+  prove every miss in jig.point_misses(trial) { miss <= safe.worst_miss }
+  prove every miss in trial.misses { miss.length() <= safe.worst_miss }
   half = jig.thickness / 2.0
   Plan {
     layers,

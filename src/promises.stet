@@ -18,7 +18,14 @@ pub data Basis { jig: Form, trial: Trial, positions: List<Point> }
 pub spec fn keeps_the_rules(job: Job, plan: Plan) -> Bool {
   plan.stations.count(station => station.role is :clamped(_)) <= job.clamps
     and wanted.through(job.points, job.outside) returns curve
+    and uses_the_points(job, curve)
     and makes_the_rib(job, curve, plan)
+}
+
+// Each point is accounted for, and none is further than the tolerance from the curve.
+pub spec fn uses_the_points(job: Job, curve: Wanted) -> Bool {
+  curve.points.size == job.points.size
+    and every point in curve.points { point.off <= job.tolerance }
 }
 
 // The rules that don't depend on the shop's clamps.
@@ -33,6 +40,7 @@ pub spec fn makes_the_rib(job: Job, curve: Wanted, plan: Plan) -> Bool {
     and nothing_collides(plan, basis)
     and wood_survives(job, plan, basis)
     and springs_back(job, curve, plan, basis)
+    and covers_each_point(curve, plan, basis)
     and allows_for_error(plan, basis)
 }
 
@@ -91,6 +99,14 @@ pub spec fn springs_back(job: Job, curve: Wanted, plan: Plan, basis: Basis) -> B
     and identical(plan.rib_length, curve.length)
     and plan.outside == curve.outside
     and every miss in basis.trial.misses { miss.length() <= plan.worst_miss }
+}
+
+// Nor is any of the builder's points further from the rib, whether it was kept or not.
+pub spec fn covers_each_point(curve: Wanted, plan: Plan, basis: Basis) -> Bool {
+  misses = basis.jig.point_misses(basis.trial)
+  plan.points_left_out == curve.points.size - curve.points_kept
+    and misses.size == curve.points.size
+    and every miss in misses { miss <= plan.worst_miss }
 }
 
 // The miss and the bend that are held to the job's limits include the solver's own error.

@@ -44,6 +44,7 @@ pub spec fn keeps_the_figures(
   exact = inches.to_float(form.tightest_bend(trial.shape.line).radius)
   form.shifted(trial, errors(positions, places)) is some(rounded)
     and rounded.worst_miss().is_near(trial.worst_miss(), 0.004)
+    and form.overall_miss(rounded).is_near(form.overall_miss(trial), 0.004)
     and inches.to_float(form.tightest_bend(rounded.shape.line).radius).is_near(exact, 0.015 * exact)
 }
 

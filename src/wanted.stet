@@ -25,6 +25,8 @@ pub data GivenPoint { number: Int, position: Point, off: Distance }
 
 // The first of them, in a tie.
 pub fn Wanted.furthest_point(self) -> GivenPoint {
+  claim every point in @points { point.off <= result.off }
+
   @points.max_by(point => point.off) else panic("a curve has points")
 }
 
@@ -34,21 +36,44 @@ pub type Flaw = too_few_points | not_smooth
 // Draws the curve through the points that are kept. Unless it's given, the outside is the side that
 // the curve bulges toward.
 pub fn through(points: Points, outside: Side?) -> Wanted {
-  kept = thinning.kept(points)
+  claim if succeeds { result.points.size == points.size }
+  claim if succeeds {
+    result.points_kept == thinning.kept(points).size and result.points_kept >= 3
+  }
+
+  kept = kept_points(points)
   if kept.size < 3 { fail Flaw.too_few_points }
 
-  first = vec2(inches.to_float(points[0].0), inches.to_float(points[0].1))
-  given = points.map(((x, y)) => vec2(inches.to_float(x), inches.to_float(y)) - first)
-  line = spline.finely_through(kept.map(at => given[at]), fine_pieces) else fail Flaw.not_smooth
+  line = spline.finely_through(from_first(kept), fine_pieces) else fail Flaw.not_smooth
   side = outside else bulging_side(line)
   drawn = with_outside_on_left(line, side)
   Wanted {
     line: drawn,
     length: polyline.length(line),
     outside: side,
-    points: measured_from(drawn, with_outside_on_left(given, side)),
+    points: measured_from(drawn, with_outside_on_left(from_first(points), side)),
     points_kept: kept.size,
   }
+}
+
+pub proof fn only_kept_points_shape_the_curve(points: Points, others: Points, outside: Side?) {
+  require identical(kept_points(points), kept_points(others))
+
+  claim if through(points, outside) returns curve {
+    if through(others, outside) returns same {
+      identical(same.line, curve.line) and same.outside == curve.outside
+    }
+  }
+}
+
+fn kept_points(points: Points) -> List<(Distance, Distance)> {
+  thinning.kept(points).map(at => points[at])
+}
+
+// In inches, with the first at the origin.
+fn from_first(points: [(Distance, Distance)]) -> List<Point> {
+  first = vec2(inches.to_float(points[0].0), inches.to_float(points[0].1))
+  points.map(((x, y)) => vec2(inches.to_float(x), inches.to_float(y)) - first)
 }
 
 fn with_outside_on_left(points: [Point], outside: Side) -> List<Point> {
