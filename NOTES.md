@@ -2,12 +2,13 @@
 
 ## Open questions
 
-1. Should a form be avoided if it needs its blocks set finer than a thousandth of an inch? No shop can
-   do that. Today it's offered, with more decimal places. That's about 3 in 100 drawn plans at the
-   default overhang and tolerance. Avoiding it would cost some of those a clamp, a layer or their plan.
-2. Should more layers be tried when the strip survives, but its form collides or misses? Layers spring
-   back less, so they sometimes get a plan, or save a clamp. That's about 3 in 100 drawn jobs. Today
-   they aren't tried, so a 290-degree hoop that's refused in good oak gets a plan in weaker wood.
+1. Should a job with no close points keep its old miss, even where a kept point is further off than
+   that? Today rule 5 wins, and the miss covers every point. It shows on ribs of 10 feet or more with
+   rough points, whose miss is larger by up to 0.018 in.
+2. Should the printed miss be padded for two small things that it leaves out? Blocks set as printed can
+   add up to 0.004 in to it, though never past the tolerance. And between the places where it's
+   measured, a rough curve was up to 0.003 in further off. Today it isn't, since that would change the
+   answers of jobs with no close points.
 
 ## Rules that must always hold
 
@@ -50,7 +51,8 @@
 - Layers are equal, and add up to the full thickness, with no allowance for the saw or the glue. With
   n layers, the limit on the radius is n times smaller, and the springback n² times smaller.
 - Layers are only used because of the bending limit, which covers the overhangs too. The plan has the
-  fewest that the search can make work. It goes on to more only while the strip would break.
+  fewest that the search can make work. It goes on to more only while the strip would break. They
+  aren't tried to cure a collision or a miss, or to save a clamp.
 - A block that the strip touches with no force, as on a straight rib, isn't idle. A force that's too
   small to tell from rounding, well under a hundredth of a pound on a usual rib, counts as none.
 - The miss and the tightest radius include an allowance for the solver's error, so a job that would
@@ -65,6 +67,7 @@
 - Positions are printed to a thousandth of an inch, or as much finer as it takes, down to a millionth,
   for the form as printed to keep the tolerance and the bending limit, with each force within 5% of
   the largest, each gap within 0.01 in, the miss within 0.004 in and the tightest radius within 1.5%.
+- A form that needs finer than a thousandth is still offered, with those extra decimal places.
 - Lengths are read to a millionth of an inch, and may be up to a million inches. A form has at most
   100 blocks, since the search's time grows steeply with them.
 - A usual job takes about a second at most, and one with 100 blocks about a minute at most.

@@ -108,6 +108,7 @@ pub fn varied_job(seed: u16, most_blocks: Int) -> Drawn {
   rib = Rib.all[rng.below(Rib.all.size)]
 
   // A curve through points 2 apart can be 0.003 from the true one, which a tight tolerance notices.
+  // Every third of these is kept.
   Drawn { job, truth } = job_with_defaults(edit rng, rib, marks_apart: marks_per_inch / 2)
   varied = Job {
     ..job,

@@ -21,6 +21,7 @@ awk 'BEGIN {
 "$PROGRAM" job > plan
 head -4 plan
 grep -q "Glue 2 layers" plan
+grep -q "drawn through 117 of your 100000 points" plan
 awk '
   $1 ~ /^[0-9]+$/ { blocks++ }
   /^Clamped/ { for (i = 1; i < NF; i++) if ($i == "takes") clamps = $(i + 1) }
