@@ -333,7 +333,14 @@ test "the miss covers a kept point, on a rib of 25 feet" {
   check_long_rib(points: 240, odd_one: 100)
 }
 
-test "so does it for any kept point, on a rib of 10 to 40 feet" (seed: u16) {
+// The curve dips on each side of the odd point, and the rib is further from a dip than from any
+// point.
+test "it covers the curve between the points, on a rib of 29 feet" {
+  set_time_limit(120s)
+  check_long_rib(points: 278, odd_one: 106)
+}
+
+test "it covers both, on any rib of 10 to 40 feet" (seed: u16) {
   set_time_limit(120s)
   var rng = random.new(seed)
   points = rng.between(100, 380)
