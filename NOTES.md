@@ -2,13 +2,12 @@
 
 ## Open questions
 
-1. Should a job with no close points keep its old miss, even where a kept point is further off than
-   that? Today rule 5 wins, and the miss covers every point. It shows on ribs of 10 feet or more with
-   rough points, whose miss is larger by up to 0.018 in.
-2. Should the printed miss be padded for two small things that it leaves out? Blocks set as printed can
-   add up to 0.004 in to it, though never past the tolerance. And between the places where it's
-   measured, a rough curve was up to 0.003 in further off. Today it isn't, since that would change the
-   answers of jobs with no close points.
+1. Should a job with no close points keep its old miss, even where a kept point or a wave in the curve
+   is further off than that? Today rule 5 wins, and the miss covers them. That takes rough points. It
+   adds up to 0.018 in on a rib of 10 to 40 feet, and on rare usual ones, a thousandth.
+2. Should the printed miss be padded for the rounding of the blocks' positions? Blocks set as printed
+   can add up to 0.004 in to it, though not past the tolerance. Today it isn't, since that would change
+   the answers of jobs with no close points.
 
 ## Rules that must always hold
 

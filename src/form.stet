@@ -13,6 +13,9 @@ const pieces_per_span = 8
 const pieces_per_rib = 320
 const pieces_per_overhang = 32
 
+// The kept points of a long rib are at least an inch apart, so this is enough to find its waves.
+const marks_per_inch = 8.0
+
 // This is a share of the rib's length. A force's rounding error goes by one over the cube of the
 // pieces' length, so on a much shorter overhang, a pull can't be told from a push.
 const shortest_overhang = 0.002
@@ -27,8 +30,9 @@ pub type Form {
   pub readonly kept_share: F64,
   rib_length: F64,
   target: List<Point>,
-  points: List<GivenPoint>,  // These may lie between the target's points, or off the curve.
-  furthest_off: F64,         // The furthest that any of those is from the curve.
+  marks: List<Point>,        // Along the curve, since a long rib's target can straddle a wave.
+  points: List<GivenPoint>,  // These may be between the marks, or off the curve.
+  furthest_off: F64,         // The furthest that any of the points is from the curve.
 }
 
 // The form has the job's blocks and wood, and measures a rib against the whole of the wanted curve.
@@ -61,6 +65,7 @@ pub fn lay_out(job: Job, wanted: Wanted, layers: Layers) -> Form? {
   var block_rays: List<Size> = [0]
   for span in 0..=spans { block_rays.push(pieces_per_overhang + span * steps) }
   block_rays.push(line.size - 1)
+  mark_steps = (marks_per_inch * wanted.length).ceil().to_int_clamped(1, fine_pieces)
   Form {
     guide: Guide(line),
     block_rays,
@@ -68,6 +73,7 @@ pub fn lay_out(job: Job, wanted: Wanted, layers: Layers) -> Form? {
     kept_share,
     rib_length: wanted.length,
     target: polyline.resample(wanted.line, wanted.length, spans * steps),
+    marks: polyline.resample(wanted.line, wanted.length, mark_steps),
     points: wanted.points,
     furthest_off: inches.to_float(wanted.furthest_point().off),
   }
@@ -163,19 +169,19 @@ fn Form.misses(self, line: [Point]) -> List<Point> {
 }
 
 // How far each point is from the nearest place on the trial's rib.
-fn Form.distances_to_rib(self, trial: Trial, points: [GivenPoint]) -> List<F64> {
+fn Form.distances_to_rib(self, trial: Trial, points: [Point]) -> List<F64> {
   rib = List.filled_by(@target.size, at => @target[at] + trial.misses[at])
 
   // Straight pieces would cut across the rib's bends, so they're only for one that doubles back.
   face = spline.finely_through(rib, fine_pieces) else rib
-  polyline.distances_to(face, points.map(point => point.position))
-    .map(distance => inches.to_float(inches.nearest(distance)))
+  polyline.distances_to(face, points).map(distance => inches.to_float(inches.nearest(distance)))
 }
 
+// Those distances for the builder's points, and then for the marks.
 pub fn Form.point_misses(self, trial: Trial) -> List<F64> {
-  claim result.size == @points.size
+  claim result.size >= @points.size
 
-  @distances_to_rib(trial, @points)
+  @distances_to_rib(trial, @points.map(point => point.position) + @marks)
 }
 
 // The furthest that the rib is from the curve, or from any of the builder's points.
@@ -187,14 +193,14 @@ pub fn Form.overall_miss(self, trial: Trial) -> F64 {
   misses.max() else panic("there's at least one")
 }
 
-// Whether the overall miss is within `limit`, for the search. There may be a great many points, so
+// The search's test of whether the rib is within `limit`. There may be a great many points, so
 // only those that the curve's miss leaves in doubt are measured.
 pub fn Form.is_within(self, trial: Trial, limit: F64) -> Bool {
   miss = trial.worst_miss()
   if not (miss <= limit) { return false }
   if miss + @furthest_off <= limit { return true }
   in_doubt = @points.filter(point => miss + inches.to_float(point.off) > limit)
-  @distances_to_rib(trial, in_doubt).all(distance => distance <= limit)
+  @distances_to_rib(trial, in_doubt.map(point => point.position)).all(distance => distance <= limit)
 }
 
 // `goal` is half the tolerance. The rib is within that of the curve, and likewise takes only half

@@ -105,7 +105,7 @@ pub spec fn springs_back(job: Job, curve: Wanted, plan: Plan, basis: Basis) -> B
 pub spec fn covers_each_point(curve: Wanted, plan: Plan, basis: Basis) -> Bool {
   misses = basis.jig.point_misses(basis.trial)
   plan.points_left_out == curve.points.size - curve.points_kept
-    and misses.size == curve.points.size
+    and misses.size >= curve.points.size
     and every miss in misses { miss <= plan.worst_miss }
 }
 
