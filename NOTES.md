@@ -43,7 +43,8 @@
 - If the outside is on the right of the points, the form is their mirror image. It's the same rib,
   turned over.
 - The miss is measured with the released rib slid and turned to fit the curve best. It isn't moved
-  toward a left-out point. A refusal's "misses the curve by" is that same miss, so it covers them too.
+  toward a left-out point. If only such a point is past the tolerance, a refusal's "misses the curve
+  by" is that point's distance.
 - The search aims for half the tolerance, but accepts all of it. It leaves a clamp unused if the rib
   stays within that half, and the strip within half its thickness of every block. With
   left-out points, it also aims to use only half of the room between the furthest and the tolerance.

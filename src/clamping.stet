@@ -43,7 +43,6 @@ fn Aim.rank(self, form: Form, trial: Trial, fewest_if_good: Int?) -> (Int, F64) 
   match grade {
     :passable if uses_spares => (Int(Grade.good), trial.worst_miss())
     :too_tight => (Int(grade), -inches.to_float(form.tightest_bend(trial.shape.line).radius))
-    :misses => (Int(grade), form.overall_miss(trial))
     else => (Int(grade), trial.worst_miss())
   }
 }

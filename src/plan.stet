@@ -276,6 +276,8 @@ fn checked_plan(job: Job, curve: Wanted, layers: Layers, jig: Form, trial: Trial
 
   line = trial.shape.line
   aim = aim_for(job, layers)
+  if trial.worst_miss() > aim.tolerance { fail Refusal.misses(trial.worst_miss()) }
+
   found = Figures { worst_miss: jig.overall_miss(trial), tightest: jig.tightest_bend(line) }
   check_figures(found, aim, layers)
 

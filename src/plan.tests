@@ -1,6 +1,8 @@
 import random
 import vectors { vec2 }
-import ./helpers { arc, form_for, is_within_percent, job_for, rounded_to_sixteenths, wineglass }
+import ./helpers {
+  arc, form_for, is_within_percent, job_for, measured, rounded_to_sixteenths, wineglass,
+}
 import ./job { Stock, TestPiece }
 
 fn with_limit(job: Job, tightest_radius: inches.Length) -> Job {
@@ -226,4 +228,16 @@ test "a left-out point that's nearly the tolerance off doesn't cost the plan" {
   points.insert(after + 1, points[after].rotate(polyline.direction(-0.01)).scale(1.0 + off / 20.0))
   plan = make(Job { ..job_for(points), blocks: 11 })
   expect plan.points_left_out == 1 and plan.layers == 1
+}
+
+test "a rib that's close enough to its curve, but not to its left-out points, is refused" {
+  set_time_limit(120s)
+  var points = arc(20.0, 120.0, 12)
+  job = Job { ..job_for(points, clamps: 3), blocks: 5 }
+  expect make(job).worst_miss < 0.1
+
+  // With one on each side, the rib would have to be all but exact at its start.
+  beside = points[0].rotate(polyline.direction(-0.01))
+  for off in [0.1249, -0.1249] { points.insert(1, beside.scale(1.0 + off / 20.0)) }
+  expect make(Job { ..job, points: measured(points) }) fails Refused { reason: :misses(_), .. }
 }
