@@ -2,12 +2,7 @@
 
 ## Open questions
 
-1. Should a job with no close points keep its old miss, even where a kept point or a wave in the curve
-   is further off than that? Today rule 5 wins, and the miss covers them. That takes rough points. It
-   adds up to 0.018 in on a rib of 10 to 40 feet, and on rare usual ones, a thousandth.
-2. Should the printed miss be padded for the rounding of the blocks' positions? Blocks set as printed
-   can add up to 0.004 in to it, though not past the tolerance. Today it isn't, since that would change
-   the answers of jobs with no close points.
+None.
 
 ## Rules that must always hold
 
@@ -16,20 +11,29 @@
 3. My plan never needs more clamps than I own.
 4. No wood is bent past its limit. I get a whole number of layers, none thinner than I can cut, or
    I'm refused.
-5. When the clamps come off, the rib is within the printed miss, and so within my tolerance, of the
-   curve and of every point that I gave, kept or not. Or else I'm told that it can't be done.
+5. When the clamps come off, a rib of the wood that the plan assumes is within the printed miss, and
+   so within my tolerance, of the curve and of every point that I gave, kept or not. Or else I'm told
+   that it can't be done. The miss covers every point and wave, even where that raises an old figure.
 6. The forces are those of a real strip at rest on those blocks, however far it's bent.
 7. Owning more clamps never costs me a plan, or another layer.
 8. What a refusal says about clamps is true, and the number that it names is the fewest that gets a
    plan, in any number of layers. It names none only when no number gets a plan.
 9. The curve is the one through the kept points alone, however many others I gave.
+10. The wood that the plan assumes, bent like any of my test pieces, opens as that piece did, or as
+    their mean where they share a radius. Bent harder, it never ends straighter.
+11. The order of my test pieces never changes the answer.
 
 ## Other rules
 
 - The bending limits are two: the tightest radius that the full-thickness strip survives, and the
   thinnest layer that the shop can cut.
-- The wood keeps the same share of every bend that the test piece kept of its own. Real oak keeps less
-  of a gentle bend than of a hard one, so the test piece should be bent about as hard as the rib.
+- Each place on the strip springs back by its own bend on the form. Between two test pieces, the bend
+  kept goes in a straight line against the bend given. Beyond them, the nearest one's share holds.
+- The mean of the pieces at one radius isn't rounded, and a piece bent tighter must end tighter by it.
+- `test-bent` without `test-relaxed`, or the other way around, is a mistake even beside `test` lines.
+- The share on the Springback line and the radius on the Untested line come from the tightest radius
+  as it's printed, so they can be checked by hand. An unbent strip has the gentlest piece's share.
+- The spread is only advice. Its two woods are used even if a piece bent tighter ends straighter there.
 - The wood's stiffness is an optional setting, with a rough figure for steamed oak. Nothing but the
   forces depends on it.
 - The wanted curve is the rib's outside face, where the planking lies.
@@ -49,7 +53,8 @@
   stays within that half, and the strip within half its thickness of every block. With
   left-out points, it also aims to use only half of the room between the furthest and the tolerance.
 - Layers are equal, and add up to the full thickness, with no allowance for the saw or the glue. With
-  n layers, the limit on the radius is n times smaller, and the springback n² times smaller.
+  n layers, the limit on the radius is n times smaller. The share of a bend that's lost is what a
+  solid strip loses at 1/n of that bend, divided by n².
 - Layers are only used because of the bending limit, which covers the overhangs too. The plan has the
   fewest that the search can make work. It goes on to more only while the strip would break. They
   aren't tried to cure a collision or a miss, or to save a clamp.
@@ -67,6 +72,7 @@
 - Positions are printed to a thousandth of an inch, or as much finer as it takes, down to a millionth,
   for the form as printed to keep the tolerance and the bending limit, with each force within 5% of
   the largest, each gap within 0.01 in, the miss within 0.004 in and the tightest radius within 1.5%.
+- The printed miss isn't padded for the up to 0.004 in that the printed positions can add to it.
 - A form that needs finer than a thousandth is still offered, with those extra decimal places.
 - Lengths are read to a millionth of an inch, and may be up to a million inches. A form has at most
   100 blocks, since the search's time grows steeply with them.
