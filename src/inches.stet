@@ -1,7 +1,7 @@
 // Lengths as a builder writes them. They're kept as whole millionths of an inch, so that a rule
 // such as "six layers of 1/8 make 3/4" is exact.
 
-const per_inch = 1_000_000
+pub const per_inch = 1_000_000
 
 // A million inches either way is more than any boat, and keeps every product in range.
 pub type Distance = Int where -1_000_000_000_000 <= it <= 1_000_000_000_000
