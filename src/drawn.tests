@@ -2,9 +2,9 @@
 import random
 import vectors { vec2 }
 import ./bench { Spot, Step, marks, marks_per_inch }
-import ./helpers { job_for, measured, rounded_to_sixteenths }
+import ./helpers { job_for, measured, rounded_to_sixteenths, tested }
 import ./inches { at_most }
-import ./job { BlockCount, Job, Side, Stock, TestPiece }
+import ./job { BlockCount, Job, Side, Stock }
 
 // A half rib runs from the keel to the sheer, and a whole one from sheer to sheer.
 type Rib = half | whole | wall_sided
@@ -42,7 +42,7 @@ fn job_with_defaults(edit rng: random.Rng, rib: Rib, marks_apart: Int) -> Drawn 
     thickness: at_most(0.5 + 0.5 * rng.float()),
     tightest_radius: at_most(2.0 + 10.0 * rng.float()),
     thinnest_layer: 125_000,
-    test_piece: TestPiece { bent: 10_000_000, relaxed: at_most(10.0 + 4.0 * rng.float()) },
+    pieces: tested([(10_000_000, at_most(10.0 + 4.0 * rng.float()))]),
   }
 
   // Half of the time, the points are drawn as a mirror image.

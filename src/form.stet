@@ -4,6 +4,7 @@ import ./inches { Distance }
 import ./job { Job }
 import ./polyline { Point }
 import ./spline
+import ./springback { Springback }
 import ./strip { Block, Shape, clamp_count }
 import ./wanted { GivenPoint, Wanted, fine_pieces }
 import ./wood { Layers }
@@ -27,7 +28,7 @@ pub type Form {
   pub readonly guide: Guide,
   pub readonly block_rays: List<Size>,
   pub readonly thickness: F64,
-  pub readonly kept_share: F64,
+  pub readonly springback: Springback,
   rib_length: F64,
   target: List<Point>,
   marks: List<Point>,        // Along the curve, since a long rib's target can straddle a wave.
@@ -39,7 +40,7 @@ pub type Form {
 pub spec fn Form.is_for(self, job: Job, wanted: Wanted, layers: Layers) -> Bool {
   @block_rays.size == job.blocks
     and identical(@thickness, inches.to_float(job.stock.thickness))
-    and identical(@kept_share, wood.kept_share(job.stock, layers))
+    and identical(@springback, springback.of(job.stock, layers))
     and identical(@rib_length, wanted.length)
     and @target.size > 320
     and identical(@target, polyline.resample(wanted.line, wanted.length, @target.size - 1))
@@ -53,12 +54,13 @@ pub fn lay_out(job: Job, wanted: Wanted, layers: Layers) -> Form? {
   spans = job.blocks - 3
   steps = max(pieces_per_span, pieces_per_rib.ceil_div(spans))
   thickness = inches.to_float(job.stock.thickness)
-  kept_share = wood.kept_share(job.stock, layers)
+  spring = springback.of(job.stock, layers)
 
   // Going through the blocks' places alone irons out wiggles that the form couldn't follow, such as
   // those from rounded measurements.
   face = try spline.through(polyline.resample(wanted.line, wanted.length, spans), steps)
-  overbent = polyline.scale_bends(polyline.offset(face, -thickness / 2.0), 1.0 / kept_share)
+  centerline = polyline.offset(face, -thickness / 2.0)
+  overbent = polyline.scale_bends(centerline, bend => 1.0 / spring.share_ending_at(bend))
   overhang = max(inches.to_float(job.overhang), shortest_overhang * wanted.length)
   line = with_overhang(with_overhang(overbent.reversed(), overhang).reversed(), overhang)
 
@@ -70,7 +72,7 @@ pub fn lay_out(job: Job, wanted: Wanted, layers: Layers) -> Form? {
     guide: Guide(line),
     block_rays,
     thickness,
-    kept_share,
+    springback: spring,
     rib_length: wanted.length,
     target: polyline.resample(wanted.line, wanted.length, spans * steps),
     marks: polyline.resample(wanted.line, wanted.length, mark_steps),
@@ -238,7 +240,8 @@ pub fn Form.cut_finer(self, trial: Trial) -> (Form, Trial)? {
 
 // The outside face from the second block to the last, once the clamps are off.
 fn Form.released_face(self, line: [Point]) -> List<Point> {
-  polyline.offset(polyline.scale_bends(line[@block_rays[1]..], @kept_share), @thickness / 2.0)
+  released = polyline.scale_bends(line[@block_rays[1]..], bend => @springback.share_of(bend))
+  polyline.offset(released, @thickness / 2.0)
 }
 
 // How far the rib runs on, straight, past the last block. Moving the blocks can leave less strip
@@ -284,5 +287,7 @@ pub fn Form.easiest_radius(self, tolerance: F64) -> Distance {
     reach *= 2
   }
 
-  inches.at_most(@kept_share / curvature)
+  // In a hollow, the centerline bends less than the face does, and may need far less overbending.
+  gentlest = curvature / (1.0 + curvature * @thickness / 2.0)
+  inches.at_most(@springback.share_ending_at(gentlest) / curvature)
 }

@@ -1,4 +1,5 @@
-import ./helpers { arc, form_for, is_within_percent, job_for, wineglass }
+import ./helpers { arc, form_for, is_within_percent, job_for, tested, wineglass }
+import ./job { Stock }
 
 test "a round rib's form is tighter by the springback" {
   form = form_for(job_for(arc(20.375, 120.0, 12)))
@@ -28,8 +29,12 @@ test "the middle of a round form has to pull by half the curvature cubed" {
 }
 
 test "a form that ignores springback misses by inches" {
-  var form = form_for(job_for(arc(20.375, 120.0, 12)))
-  form.kept_share *= 0.8
+  job = job_for(arc(20.375, 120.0, 12))
+  var form = form_for(job)
+
+  // This wood keeps four fifths as much.
+  form.springback =
+    springback.of(Stock { ..job.stock, pieces: tested([(11_625_000, 18_375_000)]) }, 1)
   expect (form.first_trial() else panic("not bent")).worst_miss() > 1.0
 }
 
@@ -46,4 +51,30 @@ test "no form is easier than the curve allows, less what the tolerance can hide"
   expect 15_625_000 < form.easiest_radius(0.001) < 16_500_000
   expect 16_500_000 < form.easiest_radius(0.125) < 20_000_000
   expect form.easiest_radius(10.0) == inches.at_most(F64.infinity())
+}
+
+// Pieces whose centerlines were bent to 10 and 40, and opened to 12 and 60.
+fn in_two_piece_oak(job: Job) -> Job {
+  pieces = tested([(9_625_000, 11_625_000), (39_625_000, 59_625_000)])
+  Job { ..job, stock: Stock { ..job.stock, pieces } }
+}
+
+test "each place is overbent by its own bend, so a rib with a hollow still comes out close" {
+  form = form_for(in_two_piece_oak(job_for(wineglass(20))), each(1, 4))
+  expect (form.first_trial() else panic("not bent")).worst_miss() < 0.05
+}
+
+// To end halfway between 1/60 and 1/12, the centerline is bent halfway between 1/40 and 1/10.
+test "the easiest radius goes by the share at the rib's own bend" {
+  form = form_for(in_two_piece_oak(job_for(arc(20.375, 120.0, 12))))
+  expect 15_625_000 < form.easiest_radius(0.001) < 16_500_000
+}
+
+// This wood ends at a radius of about 20.2, whether it's bent to 18 or to 4. The hollow's face is
+// tighter than that, but its centerline, at 20.375, isn't.
+test "a hollow isn't taken to need the bend of its face" {
+  job = Job { ..job_for(arc(20.0, 120.0, 12)), outside: :right }
+  pieces = tested([(3_625_000, 19_824_000), (17_625_000, 19_825_000)])
+  form = form_for(Job { ..job, stock: Stock { ..job.stock, pieces } })
+  expect form.easiest_radius(0.001) > 17_700_000
 }

@@ -1,7 +1,8 @@
 import vectors { vec2 }
 import ./form { Form }
-import ./inches
-import ./job { Job, Points, Stock, TestPiece }
+import ./inches { Length }
+import ./job { Job, Points, Stock }
+import ./pieces { Pieces, TestPiece }
 import ./polyline { Point }
 import ./wanted
 import ./wood
@@ -26,6 +27,12 @@ pub fn rounded_to_sixteenths(line: [Point]) -> List<Point> {
   line.map(point => vec2((16.0 * point.x).round(), (16.0 * point.y).round()).scale(1.0 / 16.0))
 }
 
+// Each pair is a piece's bent radius and its relaxed one.
+pub fn tested(radii: [(Length, Length)]) -> Pieces {
+  given = radii.map(((bent, relaxed)) => TestPiece { bent, relaxed })
+  pieces.gather(given) catch _ { panic("the pieces are out of order") }
+}
+
 // A strip 3/4 thick that's hard to break. Its test piece kept four fifths of its bend.
 pub fn job_for(line: [Point], clamps: Size = 100) -> Job {
   stock = Stock {
@@ -33,7 +40,7 @@ pub fn job_for(line: [Point], clamps: Size = 100) -> Job {
     thickness: 750_000,
     tightest_radius: 1_000_000,
     thinnest_layer: 125_000,
-    test_piece: TestPiece { bent: 11_625_000, relaxed: 14_625_000 },
+    pieces: tested([(11_625_000, 14_625_000)]),
   }
 
   Job { stock, points: measured(line), clamps }

@@ -1,5 +1,6 @@
 // What the builder asks for, and the file that it's read from.
 import ./inches { Distance, Length }
+import ./pieces { Pieces, TestPiece }
 
 // A form needs a block under each overhang and three under the rib. The upper limit keeps the
 // search for the clamps' places to about a minute at most.
@@ -9,15 +10,12 @@ pub type Psi = Int where it >= 1
 // A side of the curve, as one walks from its first point to its last.
 pub type Side = left | right
 
-// A piece of the same stock was bent to one inside radius, and relaxed to another.
-pub data TestPiece { bent: Length, relaxed: Length } where bent <= relaxed
-
 pub data Stock {
   width: Length,
   thickness: Length,
   tightest_radius: Length,  // The smallest inside radius that the full thickness survives.
   thinnest_layer: Length,
-  test_piece: TestPiece,
+  pieces: Pieces,
   modulus: Psi? = none,
 }
 
@@ -118,13 +116,24 @@ fn Sheet.test_piece(self) -> TestPiece {
   TestPiece { bent, relaxed }
 }
 
+fn Sheet.pieces(self) -> Pieces {
+  given = [@test_piece()]
+  pieces.gather(given) catch pair {
+    (tighter, gentler) = (inches.show(pair.tighter), inches.show(pair.gentler))
+    fail Mistake {
+      line: none,
+      message: "what was bent to {tighter} in must end tighter than what was bent to {gentler} in",
+    }
+  }
+}
+
 fn Sheet.stock(self) -> Stock {
   Stock {
     width: @required(:width).length(),
     thickness: @required(:thickness).length(),
     tightest_radius: @required(:tightest_radius).length(),
     thinnest_layer: @required(:thinnest_layer).length(),
-    test_piece: @test_piece(),
+    pieces: @pieces(),
     modulus: @settings.get(:modulus)
       .map(given => given.count(1, Int.max_value(), "a whole number of psi, above 0")),
   }

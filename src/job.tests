@@ -1,3 +1,5 @@
+import ./helpers { tested }
+
 const required = """
   width 1-1/4
   thickness 3/4
@@ -23,7 +25,7 @@ test "a job with only what's required" {
       thickness: 750_000,
       tightest_radius: 6_000_000,
       thinnest_layer: 125_000,
-      test_piece: TestPiece { bent: 12_000_000, relaxed: 15_000_000 },
+      pieces: tested([(12_000_000, 15_000_000)]),
     },
     points: [(0, 0), (10_000_000, 4_500_000), (20_000_000, -500_000)],
     clamps: 8,

@@ -42,9 +42,10 @@ fn bench_for(stock: Stock, layers: Int, stations: [Station]) -> Bench {
 }
 
 fn kept_share(stock: Stock, layers: Int) -> F64 {
-  piece = stock.test_piece
-  opened = to_float(piece.relaxed - piece.bent)
-  1.0 - opened / (to_float(piece.relaxed) + to_float(stock.thickness) / 2.0) / F64(layers * layers)
+  piece = stock.pieces.batches[0]
+  opened = to_float(piece.relaxed[0] - piece.bent)
+  1.0
+    - opened / (to_float(piece.relaxed[0]) + to_float(stock.thickness) / 2.0) / F64(layers * layers)
 }
 
 // The furthest that the rib is from the true curve, or from any point that was given. The true

@@ -1,9 +1,9 @@
 import random
 import vectors { vec2 }
 import ./helpers {
-  arc, form_for, is_within_percent, job_for, measured, rounded_to_sixteenths, wineglass,
+  arc, form_for, is_within_percent, job_for, measured, rounded_to_sixteenths, tested, wineglass,
 }
-import ./job { Stock, TestPiece }
+import ./job { Stock }
 
 fn with_limit(job: Job, tightest_radius: inches.Length) -> Job {
   Job { ..job, stock: Stock { ..job.stock, tightest_radius } }
@@ -156,8 +156,8 @@ test "spare clamps buy a closer rib, even if one block then stands well clear" {
     470,81 501,74 531,62 559,47 585,29 611,9
     """
   plain = job_for(in_sixteenths(sixteenths))
-  test_piece = TestPiece { bent: 10_000_000, relaxed: 13_602_600 }
-  stock = Stock { ..plain.stock, thickness: 608_100, tightest_radius: 8_966_300, test_piece }
+  pieces = tested([(10_000_000, 13_602_600)])
+  stock = Stock { ..plain.stock, thickness: 608_100, tightest_radius: 8_966_300, pieces }
   job = Job { ..plain, stock, blocks: 12 }
   expect make(Job { ..job, clamps: 3 }).worst_miss.is_near(0.049, 0.001)
   expect make(Job { ..job, clamps: 5 }).worst_miss.is_near(0.035, 0.001)

@@ -27,9 +27,11 @@ pub fn turn(line: [Point], at: Int) -> F64 {
 }
 
 // One over the radius at a point between the line's ends, with the sign of `turn`.
-pub fn curvature(line: [Point], at: Int) -> F64 {
-  reach = (line[at] - line[at - 1]).length() + (line[at + 1] - line[at]).length()
-  2.0 * turn(line, at) / reach
+pub fn curvature(line: [Point], at: Int) -> F64 { 2.0 * turn(line, at) / reach_at(line, at) }
+
+// The length of the two pieces that meet at a point.
+fn reach_at(line: [Point], at: Int) -> F64 {
+  (line[at] - line[at - 1]).length() + (line[at + 1] - line[at]).length()
 }
 
 // The unit vector that's square to the line at a point, on its left.
@@ -76,11 +78,13 @@ pub fn extended(line: [Point], distance: F64) -> List<Point> {
   line + List.filled_by(line.size, at => end + piece.scale(F64(at + 1)))
 }
 
-// Multiplies every bend by `factor`, and keeps every length and the first piece.
-pub fn scale_bends(line: [Point], factor: F64) -> List<Point> {
+// Multiplies every bend by the factor for its own curvature, and keeps every length and the first
+// piece.
+pub fn scale_bends(line: [Point], factor_for: fn(F64) -> F64) -> List<Point> {
   var points = copy line[..2], swing = 0.0
   for at in 1..line.size - 1 {
-    swing += (factor - 1.0) * turn(line, at)
+    angle = turn(line, at)
+    swing += (factor_for(2.0 * angle / reach_at(line, at)) - 1.0) * angle
     points.push(points[at] + (line[at + 1] - line[at]).rotate(direction(swing)))
   }
 

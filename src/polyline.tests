@@ -27,7 +27,7 @@ test "a line is extended along its last piece" {
 }
 
 test "halving the bends of a full circle opens it to a half circle of twice the radius" {
-  opened = scale_bends(arc(10.0, 360.0, 200), 0.5)
+  opened = scale_bends(arc(10.0, 360.0, 200), _ => 0.5)
   expect is_within_percent((opened[200] - opened[0]).length(), 40.0, 0.01)
   expect is_within_percent(length(opened), 20.0 * pi, 0.01)
 }

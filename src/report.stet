@@ -1,9 +1,10 @@
 // Words a plan or a refusal for the builder.
 import unicode
 import ./form { Bend }
-import ./inches
+import ./inches { Distance }
 import ./job { Job }
 import ./plan { Plan, Refusal, Role, Station }
+import ./springback
 import ./wood
 
 pub fn plan_text(job: Job, plan: Plan) -> Text {
@@ -11,7 +12,9 @@ pub fn plan_text(job: Job, plan: Plan) -> Text {
 }
 
 fn strip_section(job: Job, plan: Plan) -> Text {
-  kept_percent = 100.0 * wood.kept_share(job.stock, plan.layers)
+  centerline =
+    inches.to_float(as_printed(plan.tightest)) + inches.to_float(job.stock.thickness) / 2.0
+  kept_percent = 100.0 * springback.of(job.stock, plan.layers).share_of(1.0 / centerline)
   """
     Layers:     {layers_text(job, plan.layers)}
     Length:     {rounded_up(plan.strip_length, 1)} in from the first block to {end_text(plan)}, plus some to grip.
@@ -119,10 +122,12 @@ pub fn advice_text(refusal: Refusal, clamps_that_would_do: Int?) -> Text {
 }
 
 // A radius is rounded down, so that one past the limit never looks as if it's within it.
+fn as_printed(bend: Bend) -> Distance { bend.radius - bend.radius % 1000 }
+
 fn bend_text(bend: Bend) -> Text {
   if bend.radius <= 0 { return "a sharp corner near block {bend.nearest_block + 1}" }
   if bend.radius == inches.at_most(F64.infinity()) { return "no bend at all" }
-  "a radius of {inches.show(bend.radius - bend.radius % 1000)} in near block {bend.nearest_block + 1}"
+  "a radius of {inches.show(as_printed(bend))} in near block {bend.nearest_block + 1}"
 }
 
 fn limit_text(job: Job, layers: wood.Layers) -> Text {

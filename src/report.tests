@@ -1,6 +1,6 @@
 import vectors { vec2 }
-import ./helpers { arc, job_for }
-import ./job { Stock, TestPiece }
+import ./helpers { arc, job_for, tested }
+import ./job { Stock }
 
 fn sample() -> Plan {
   Plan {
@@ -117,7 +117,7 @@ test "any job gets a plan or a refusal, with real numbers in it" (
     thickness: sizes[1].length,
     tightest_radius: sizes[2].length,
     thinnest_layer: sizes[3].length,
-    test_piece: TestPiece { bent: min(sizes[4].length, 25_000_000), relaxed: 30_000_000 },
+    pieces: tested([(min(sizes[4].length, 25_000_000), 30_000_000)]),
   }
 
   job = Job {

@@ -24,17 +24,6 @@ pub fn least_radius(stock: Stock, layers: Layers) -> Distance {
   stock.tightest_radius.ceil_div(layers)
 }
 
-// The share of its curvature on the form that the rib keeps when the clamps come off.
-//
-// Each layer would open as the test piece did. But the glue makes them act as one beam, which is
-// `layers` squared times as stiff as the loose stack, so the rib opens that many times less.
-pub fn kept_share(stock: Stock, layers: Layers) -> F64 {
-  to_centerline = inches.to_float(stock.thickness) / 2.0
-  bent = inches.to_float(stock.test_piece.bent) + to_centerline
-  relaxed = inches.to_float(stock.test_piece.relaxed) + to_centerline
-  1.0 - (1.0 - bent / relaxed) / (F64(layers) * F64(layers))
-}
-
 // The bending stiffness (EI) in lb in², while the layers can still slide on each other.
 pub fn stiffness(stock: Stock, layers: Layers) -> F64 {
   layer = inches.to_float(stock.thickness) / F64(layers)

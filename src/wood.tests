@@ -1,13 +1,12 @@
-import ./job { TestPiece }
+import ./helpers { tested }
 
-// The test piece's centerline went from a radius of 12 to 16.
 fn oak(thickness: inches.Length = 1_000_000) -> Stock {
   Stock {
     width: 2_000_000,
     thickness,
     tightest_radius: 10_000_000,
     thinnest_layer: 100_000,
-    test_piece: TestPiece { bent: 11_500_000, relaxed: 15_500_000 },
+    pieces: tested([(11_500_000, 15_500_000)]),
   }
 }
 
@@ -21,12 +20,6 @@ test "thinner layers bend tighter, and the limit is never rounded down" {
   expect least_radius(oak(), 1) == 10_000_000
   expect least_radius(oak(), 3) == 3_333_334
   expect least_radius(oak(), 1_000_000_000) == 1
-}
-
-test "a solid strip springs back like the test piece, and layers much less" {
-  expect kept_share(oak(), 1) == 0.75
-  expect kept_share(oak(), 2) == 0.9375
-  expect kept_share(oak(), 5).is_near(0.99, 1e-12)
 }
 
 test "loose layers are easier to bend" {
