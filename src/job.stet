@@ -60,11 +60,11 @@ fn Setting.mistake(self, wanted: Str) -> Mistake {
   Mistake { line: @line, message: "{@key.word} must be {wanted}" }
 }
 
-fn Setting.length(self) -> Length {
-  wanted = "inches, above 0 and up to a million, such as 12, 0.75 or 1-1/4"
-  distance = inches.parse(@value) else fail @mistake(wanted)
-  Length.of(distance) else fail @mistake(wanted)
-}
+const valid_length = "inches, above 0 and up to a million, such as 12, 0.75 or 1-1/4"
+
+fn parse_length(text: Str) -> Length? { Length.of(try inches.parse(text)) }
+
+fn Setting.length(self) -> Length { parse_length(@value) else fail @mistake(valid_length) }
 
 fn Setting.count(self, low: Int, high: Int, wanted: Str) -> Int {
   claim if succeeds { low <= result <= high }
@@ -75,11 +75,16 @@ fn Setting.count(self, low: Int, high: Int, wanted: Str) -> Int {
 
 fn Setting.side(self) -> Side { Side.from_name(@value) else fail @mistake("left or right") }
 
-type Sheet { settings: Map<Key, Setting> = Map(), points: List<(Distance, Distance)> = [] }
+type Sheet {
+  settings: Map<Key, Setting> = Map(),
+  points: List<(Distance, Distance)> = [],
+  tests: List<TestPiece> = [],
+}
 
 fn Sheet.add_line(edit self, line: Int, words: [Str]) {
   [word, ..] = words else return
   if word == "point" { return @add_point(line, words) }
+  if word == "test" { return @add_test(line, words) }
   key = Key.all.first_where(key => key.word == word)
     else fail Mistake { line, message: "there's no setting called \"{word}\"" }
   [_, value] = words else fail Mistake { line, message: "{word} takes one value" }
@@ -101,6 +106,20 @@ fn Sheet.add_point(edit self, line: Int, words: [Str]) {
   @points.push(point)
 }
 
+fn Sheet.add_test(edit self, line: Int, words: [Str]) {
+  mistake = Mistake { line, message: "test takes a bent and a relaxed radius in {valid_length}" }
+  [_, first, second] = words else fail mistake
+  (bent, relaxed) = (parse_length(first) else fail mistake, parse_length(second) else fail mistake)
+  if relaxed < bent {
+    fail Mistake {
+      line,
+      message: "the relaxed radius must be at least the bent one, since a bend opens as it relaxes",
+    }
+  }
+
+  @tests.push(TestPiece { bent, relaxed })
+}
+
 fn Sheet.required(self, key: Key) -> Setting {
   @settings.get(key) else fail Mistake { line: none, message: "{key.word} is missing" }
 }
@@ -116,8 +135,14 @@ fn Sheet.test_piece(self) -> TestPiece {
   TestPiece { bent, relaxed }
 }
 
+// `test-bent` and `test-relaxed` give one more piece, and can be left out together if there's
+// another.
 fn Sheet.pieces(self) -> Pieces {
-  given = [@test_piece()]
+  var given = copy @tests
+  if given.is_empty() or @settings.has(:test_bent) or @settings.has(:test_relaxed) {
+    given.push(@test_piece())
+  }
+
   pieces.gather(given) catch pair {
     (tighter, gentler) = (inches.show(pair.tighter), inches.show(pair.gentler))
     fail Mistake {

@@ -76,3 +76,36 @@ test "settings that make no sense" {
   expect mistake_in(required.replace("point 0 0", ""))
     == (none, "the curve needs at least three points")
 }
+
+const untested = required.replace("test-bent 12\ntest-relaxed 15\n", "")
+
+test "one piece is the same, given either way" {
+  expect parse("{untested}\ntest 12 15") == parse(required)
+}
+
+test "test-bent with test-relaxed is one more piece" {
+  expect parse("test 24 32\n{required}\ntest 12 12  # it kept all of its bend").stock.pieces
+    == tested([(12_000_000, 12_000_000), (12_000_000, 15_000_000), (24_000_000, 32_000_000)])
+}
+
+test "there has to be a piece, and half of one is a mistake" {
+  expect mistake_in(untested) == (none, "test-bent is missing")
+  expect mistake_in("{untested}\ntest 24 32\ntest-bent 12") == (none, "test-relaxed is missing")
+  expect mistake_in("{untested}\ntest 24 32\ntest-relaxed 15") == (none, "test-bent is missing")
+}
+
+test "a test line has just two lengths, and the relaxed is at least the bent" {
+  values = each("", "24", "24 32 40", "0 32", "-24 32", "24 x", "24 1000001", "24 32 1/2")
+  expect mistake_in("{required}\ntest {values}")
+    == (
+      11,
+      "test takes a bent and a relaxed radius in inches, above 0 and up to a million, such as 12, 0.75 or 1-1/4",
+    )
+  expect mistake_in("{required}\ntest 24 23.999999")
+    == (11, "the relaxed radius must be at least the bent one, since a bend opens as it relaxes")
+}
+
+test "a piece that was bent tighter has to end tighter" {
+  expect mistake_in("{required}\ntest 10-1/2 15")
+    == (none, "what was bent to 10.5 in must end tighter than what was bent to 12 in")
+}

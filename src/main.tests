@@ -220,3 +220,81 @@ test "a model's rib keeps points that are less than an inch apart" with scenario
     expect result.exit_code == 0 and not result.stdout.contains("drawn through")
   })
 }
+
+// Runs the dory example with these test pieces in place of its own.
+fn run_dory_in(pieces: [Str]) -> CommandResult {
+  job = dory_sample.utf8_lossy()
+    .replace("test-bent 12\ntest-relaxed 14-1/2", pieces.join("\n"))
+    .replace("thinnest-layer 1/8", "thinnest-layer 5/8")
+  run_command("-", input: job)
+}
+
+test "one piece on a test line gets the same plan or refusal as before" with scenarios {
+  with_tool(() => {
+    expect run_dory_in(["test 12 14-1/2"]) == run_dory(["thinnest-layer 5/8"])
+    job = dory_sample.utf8_lossy()
+      .replace("test-bent 12\ntest-relaxed", "test 12")
+      .replace("radius 6\nthinnest-layer 1/8", "radius 30\nthinnest-layer 5/8")
+    result = run_command("-", input: job)
+    expect result.exit_code == 1 and result.stdout == ""
+    expect result.stderr.contains("a radius of 15.438 in near block 7, and the limit is 30 in.")
+  })
+}
+
+test "several pieces get a form of their own, in whatever order they're given" with scenarios {
+  set_time_limit(120s)
+  with_tool(() => {
+    result = run_dory_in(["test 12 14-1/2", "test 24 32", "test 48 72"])
+    expect result.exit_code == 0
+    expect run_dory_in(["test 48 72", "test-relaxed 32", "test 12 14-1/2", "test-bent 24"])
+      == result
+    expect block_table(result.stdout) != block_table(run_dory_in(["test 12 14-1/2"]).stdout)
+  })
+}
+
+test "pieces that make no sense exit with 2" with scenarios {
+  with_tool(() => {
+    expect run_dory_in(["test 12 14-1/2", "test 10 14", "test 24 32", "test 10 15", "test 30 31"])
+      == CommandResult {
+        exit_code: 2,
+        stderr: "ribform: what was bent to 10 in must end tighter than what was bent to 12 in\n",
+      }
+
+    result = run_dory_in(["test 12 14-1/2", "test 24 23"])
+    expect result.exit_code == 2 and result.stdout == ""
+    expect result.stderr.starts_with("ribform: line 9: the relaxed radius must be")
+  })
+}
+
+// A quarter of a circle of 25, which takes a solid strip to a radius of about 17.5 in this wood. At
+// the harder piece's share it would be 21.7, and at the gentler one's 12.1.
+fn run_quarter_circle(limit: Str, thinnest: Str) -> CommandResult {
+  job = """
+    width 1-1/4
+    thickness 5/8
+    tightest-radius {limit}
+    thinnest-layer {thinnest}
+    test 30 60
+    test 8 9
+    clamps 6
+    blocks 12
+    point 0 0
+    point 7 1
+    point 15 5
+    point 20 10
+    point 24 18
+    point 25 25
+    """
+  run_command("-", input: job)
+}
+
+test "layers and refusals go by the share at the rib's own bend" with scenarios {
+  set_time_limit(120s)
+  with_tool(() => {
+    expect run_quarter_circle("16", "5/8").stdout.starts_with("Layers:     none needed.")
+    expect run_quarter_circle("38", "5/16").stdout.contains("Glue 2 layers")
+    result = run_quarter_circle("19-1/2", "5/8")
+    expect result.exit_code == 1 and result.stdout == ""
+    expect result.stderr.contains("the strip would break.")
+  })
+}
