@@ -12,16 +12,30 @@ pub fn plan_text(job: Job, plan: Plan) -> Text {
 }
 
 fn strip_section(job: Job, plan: Plan) -> Text {
-  centerline =
-    inches.to_float(as_printed(plan.tightest)) + inches.to_float(job.stock.thickness) / 2.0
-  kept_percent = 100.0 * springback.of(job.stock, plan.layers).share_of(1.0 / centerline)
   """
     Layers:     {layers_text(job, plan.layers)}
     Length:     {rounded_up(plan.strip_length, 1)} in from the first block to {end_text(plan)}, plus some to grip.
     Tightest:   {bend_text(plan.tightest)}. The limit is {limit_text(job, plan.layers)} in.
-    Springback: the rib keeps {fixed(kept_percent, 1)}% of its bend, and ends within {rounded_up(plan.worst_miss, 3)} in of the curve.
-
+    Springback: the rib keeps {kept_text(job, plan)}, and ends within {rounded_up(plan.worst_miss, 3)} in of the curve.
+    {untested_line(job, plan)}
     """
+}
+
+fn kept_text(job: Job, plan: Plan) -> Text {
+  half = inches.to_float(job.stock.thickness) / 2.0
+  bend = 1.0 / (inches.to_float(as_printed(plan.tightest)) + half)
+  percent = 100.0 * springback.of(job.stock, plan.layers).share_of(bend)
+  which = if job.stock.pieces.batches.size > 1 { "tightest bend" } else { "bend" }
+  "{fixed(percent, 1)}% of its {which}"
+}
+
+fn untested_line(job: Job, plan: Plan) -> Text {
+  [tightest, .., gentlest] = job.stock.pieces.batches else return ""
+  if is_unbent(plan.tightest) { return "" }
+  radius = wood.like_solid_radius(job.stock, plan.layers, as_printed(plan.tightest))
+  if tightest.bent <= radius <= gentlest.bent { return "" }
+  shown = (F64(radius) / F64(inches.per_inch)).without_exponent()
+  "Untested:   no piece was bent like the tightest bend. Try one at {shown} in.\n"
 }
 
 fn end_text(plan: Plan) -> Text {
@@ -124,9 +138,11 @@ pub fn advice_text(refusal: Refusal, clamps_that_would_do: Int?) -> Text {
 // A radius is rounded down, so that one past the limit never looks as if it's within it.
 fn as_printed(bend: Bend) -> Distance { bend.radius - bend.radius % 1000 }
 
+fn is_unbent(bend: Bend) -> Bool { bend.radius == inches.at_most(F64.infinity()) }
+
 fn bend_text(bend: Bend) -> Text {
   if bend.radius <= 0 { return "a sharp corner near block {bend.nearest_block + 1}" }
-  if bend.radius == inches.at_most(F64.infinity()) { return "no bend at all" }
+  if is_unbent(bend) { return "no bend at all" }
   "a radius of {inches.show(as_printed(bend))} in near block {bend.nearest_block + 1}"
 }
 

@@ -94,6 +94,60 @@ test "layers are named, with their own limit" {
     == "the strip would break, even as 5 layers. It has to bend to a radius of 0.1 in near block 5, and the limit is 0.2 in."
 }
 
+// The strip is 3/4 thick. These centerlines went from 10 to 12.5, and from 20 to 32.
+const two_radii: List<(inches.Length, inches.Length)> = [
+  (9_625_000, 12_125_000),
+  (19_625_000, 31_625_000),
+]
+
+fn text_with(radii: [(inches.Length, inches.Length)], plan: Plan) -> Text {
+  job = job_for(arc(20.0, 90.0, 2))
+  plan_text(Job { ..job, stock: Stock { ..job.stock, pieces: tested(radii) } }, plan)
+}
+
+fn bent_to(radius: Distance, layers: wood.Layers = 1) -> Plan {
+  Plan { ..sample(), layers, tightest: Bend { radius, nearest_block: 1 } }
+}
+
+test "with several bent radii, the share is the one at the tightest bend" {
+  (radius, layers, percent) = each(
+    (7_000_000, 1, "80.0"),
+    (12_125_000, 1, "75.6"),
+    (30_000_000, 1, "62.5"),
+    (5_875_000, 2, "93.9"),
+    (1_000_000_000_000, 1, "62.5"),
+  )
+
+  expect text_with(two_radii, bent_to(radius, layers)).contains(
+    "\nSpringback: the rib keeps {percent}% of its tightest bend, and ends within 0.031 in"
+  )
+}
+
+test "a tightest bend that no piece was bent like is pointed out" {
+  (radius, layers, to_try) = each(
+    (9_624_999, 1, "9.624"),
+    (19_626_000, 1, "19.626"),
+    (4_624_000, 2, "9.623"),
+    (25_875_900, 2, "52.125"),
+    (12_000_000, 2, "24.375"),
+    (900_000_000_000, 3, "2700000.75"),
+  )
+
+  expect text_with(two_radii, bent_to(radius, layers)).contains(
+    "of the curve.\nUntested:   no piece was bent like the tightest bend. Try one at {to_try} in.\n\nBlock"
+  )
+}
+
+test "one that's in the pieces' range isn't, and nor is an unbent strip" {
+  (radius, layers) = each((9_625_000, 1), (19_625_999, 1), (4_625_000, 2), (1_000_000_000_000, 1))
+  expect text_with(two_radii, bent_to(radius, layers)).contains("of the curve.\n\nBlock")
+}
+
+test "pieces with just one bent radius get the words for one piece" {
+  text = text_with([(11_625_000, 14_000_000), (11_625_000, 15_250_000)], sample())
+  expect text.contains("keeps 80.0% of its bend, and") and not text.contains("Untested")
+}
+
 // Most of these are absurd, and have to be refused in words.
 type Few = Int where 0 <= it <= 4
 

@@ -24,6 +24,20 @@ pub fn least_radius(stock: Stock, layers: Layers) -> Distance {
   stock.tightest_radius.ceil_div(layers)
 }
 
+// The inside radius that strains a solid strip as `radius` does these layers, rounded down to a
+// thousandth of an inch. It's in millionths, and may be past the largest `Distance`.
+pub fn like_solid_radius(stock: Stock, layers: Layers, radius: Distance) -> i128 {
+  claim result % 1000 == 0
+  claim if radius >= 0 {
+    2 * result + stock.thickness
+      <= layers * (2 * radius + stock.thickness)
+      < 2 * (result + 1000) + stock.thickness
+  }
+
+  twice = i128(layers) * i128(2 * radius + stock.thickness) - i128(stock.thickness)
+  twice / 2000 * 1000
+}
+
 // The bending stiffness (EI) in lb in², while the layers can still slide on each other.
 pub fn stiffness(stock: Stock, layers: Layers) -> F64 {
   layer = inches.to_float(stock.thickness) / F64(layers)

@@ -22,6 +22,11 @@ test "thinner layers bend tighter, and the limit is never rounded down" {
   expect least_radius(oak(), 1_000_000_000) == 1
 }
 
+test "a solid strip is strained like layers at a wider radius, which is rounded down" {
+  expect like_solid_radius(oak(625_000), 1, 14_186_000) == 14_186_000
+  expect like_solid_radius(oak(625_000), 2, 20_000_000) == 40_312_000
+}
+
 test "loose layers are easier to bend" {
   expect stiffness(oak(), 1) == 50_000.0
   expect stiffness(oak(), 2) == 12_500.0
