@@ -145,7 +145,11 @@ fn Bench.balance(self, take pose: Pose, touches: [Bool]) -> Pose {
     }
 
     for row, error in before { rows[row].push(-error) }
-    changes = eliminate(rows)
+    steps = eliminate(rows)
+
+    // From a poor guess, a whole step can swing the strip past its pegs.
+    swing = steps.chunks(4).map(change => change[1].abs()).max() else panic("no pegs")
+    changes = steps.map(step => step * min(0.1 / swing, 1.0))
     now = @pose(List.filled_by(touches.size, at => now.sections[at].plus(changes[4 * at..])))
   }
 
@@ -217,16 +221,38 @@ pub fn Bench.longer_face(self, rest: Rest) -> F64 {
   max(face_length(steps, @thickness / 2.0), face_length(steps, -@thickness / 2.0))
 }
 
-// The strip from the second peg to the last, once it has kept a share of each bend.
-fn Rest.relaxed(self, kept_share: F64) -> List<Step> {
+// A solid piece's curvature on its form, and once it was let go.
+pub data Sample { given: F64, kept: F64 }
+
+// The samples are in any order, and no two were given the same curvature.
+pub data Wood { samples: List<Sample>, layers: Int }
+
+fn Wood.solid_share(self, given: F64) -> F64 {
+  below = @samples.filter(sample => sample.given <= given).max_by(sample => sample.given)
+  above = @samples.filter(sample => sample.given > given).min_by(sample => sample.given)
+  (some(low), some(high)) = (below, above) else {
+    nearest = below else above else panic("no samples")
+    return nearest.kept / nearest.given
+  }
+
+  (low.kept + (high.kept - low.kept) / (high.given - low.given) * (given - low.given)) / given
+}
+
+pub fn Wood.kept_share(self, curvature: F64) -> F64 {
+  layers = F64(@layers)
+  1.0 - (1.0 - @solid_share(curvature.abs() / layers)) / (layers * layers)
+}
+
+// The strip from the second peg to the last, once it has kept its share of each bend.
+fn Rest.relaxed(self, wood: Wood) -> List<Step> {
   @spans[1..]
     .flat_map(span => span)
-    .map(step => Step { ..step, curvature: step.curvature * kept_share })
+    .map(step => Step { ..step, curvature: step.curvature * wood.kept_share(step.curvature) })
 }
 
 // How much of a rib's outside face lies before the last peg.
-pub fn Bench.room_for_rib(self, rest: Rest, kept_share: F64) -> F64 {
-  face_length(rest.relaxed(kept_share), @thickness / 2.0)
+pub fn Bench.room_for_rib(self, rest: Rest, wood: Wood) -> F64 {
+  face_length(rest.relaxed(wood), @thickness / 2.0)
 }
 
 pub const marks_per_inch = 8
@@ -257,8 +283,8 @@ fn centered(spots: [Spot]) -> List<Spot> {
 
 // Cuts the rib from the second peg on, lets it keep a share of each bend, and lays it on the marks
 // of the true curve. Returns the rib's own marks.
-pub fn Bench.rib(self, rest: Rest, kept_share: F64, truth: [Spot]) -> List<Spot> {
-  steps = rest.relaxed(kept_share) + [Step { length: 100.0, curvature: 0.0 }]
+pub fn Bench.rib(self, rest: Rest, wood: Wood, truth: [Spot]) -> List<Spot> {
+  steps = rest.relaxed(wood) + [Step { length: 100.0, curvature: 0.0 }]
   (a, b) = (centered(marks(steps, @thickness / 2.0, truth.size)), centered(truth))
   var turn = Spot.zero()
   for at, spot in a { turn += vec2(spot.dot(b[at]), spot.cross(b[at])) }
@@ -267,8 +293,8 @@ pub fn Bench.rib(self, rest: Rest, kept_share: F64, truth: [Spot]) -> List<Spot>
 }
 
 // The furthest that the rib is off the true curve.
-pub fn Bench.miss(self, rest: Rest, kept_share: F64, truth: [Spot]) -> F64 {
-  rib = @rib(rest, kept_share, truth)
+pub fn Bench.miss(self, rest: Rest, wood: Wood, truth: [Spot]) -> F64 {
+  rib = @rib(rest, wood, truth)
   List.filled_by(rib.size, at => (rib[at] - truth[at]).length()).max() else panic("no rib")
 }
 

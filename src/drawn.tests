@@ -3,8 +3,9 @@ import random
 import vectors { vec2 }
 import ./bench { Spot, Step, marks, marks_per_inch }
 import ./helpers { job_for, measured, rounded_to_sixteenths, tested }
-import ./inches { at_most }
+import ./inches { Length, at_most }
 import ./job { BlockCount, Job, Side, Stock }
+import ./polyline
 
 // A half rib runs from the keel to the sheer, and a whole one from sheer to sheer.
 type Rib = half | whole | wall_sided
@@ -99,6 +100,50 @@ pub fn job_with_odd_point(seed: u16) -> Drawn {
   flip = if job.outside == :right { -1.0 } else { 1.0 }
   points = measured(spots.map(spot => vec2(7.0 + spot.x, flip * spot.y - 3.0)))
   Drawn { job: Job { ..job, points }, truth }
+}
+
+// A usual or a round job with pieces at two to five radii, and up to three at each. Some radii are
+// close together, so the bend kept may all but jump between them, or all but stand still.
+pub fn job_with_pieces(seed: u16) -> Drawn {
+  var rng = random.new(seed), radii = List<(Length, Length)>()
+  Drawn { job, truth } = if rng.chance(0.7) { usual_job(seed) } else { round_job(seed) }
+  var bent = 4.0 + 8.0 * rng.float(), relaxed = 0.0
+  for _ in 0..rng.between(2, 5) {
+    relaxed = max(bent * (1.1 + bent / 100.0 + 0.2 * rng.float()), relaxed + 0.01)
+    off = 0.08 * relaxed * rng.float()
+    offs: List<F64> = match rng.below(4) {
+      0 => [-off, off]
+      1 => [-off / 2.0, off, -off / 2.0]
+      else => [0.0]
+    }
+
+    for by in offs { radii.push((at_most(bent), at_most(relaxed + by))) }
+    bent *= 1.0
+      + if rng.chance(0.25) { 0.1.pow(1.0 + 4.0 * rng.float()) } else { 0.1 + rng.float() }
+  }
+
+  Drawn { job: in_wood(job, radii), truth }
+}
+
+// A round job with two pieces that were bent all but alike. One ended tighter than the rib, and the
+// other straighter.
+pub fn job_with_jump(seed: u16) -> Drawn {
+  var rng = random.new(seed)
+  Drawn { job, truth } = round_job(seed)
+  inside = 1.0 / polyline.curvature(truth, 5).abs() - 0.75
+  jump = 0.02 + 0.15 * rng.float()
+  gap = 0.001 * (0.3 + rng.float())
+  radii: List<(Length, Length)> = [
+    (at_most(0.75 * inside), at_most(inside * (1.0 - jump))),
+    (at_most(0.75 * inside + gap) + 1, at_most(inside * (1.0 + jump))),
+  ]
+
+  Drawn { job: in_wood(job, radii), truth }
+}
+
+// It has the usual overhang too.
+fn in_wood(job: Job, radii: [(Length, Length)]) -> Job {
+  Job { ..job, overhang: 6_000_000, stock: Stock { ..job.stock, pieces: tested(radii) } }
 }
 
 // Any kind of rib, with none of the optional settings at its default, in a shop that's often short

@@ -60,7 +60,7 @@ pub fn lay_out(job: Job, wanted: Wanted, layers: Layers) -> Form? {
   // those from rounded measurements.
   face = try spline.through(polyline.resample(wanted.line, wanted.length, spans), steps)
   centerline = polyline.offset(face, -thickness / 2.0)
-  overbent = polyline.scale_bends(centerline, bend => 1.0 / spring.share_ending_at(bend))
+  overbent = polyline.scale_bends(centerline, (bend, _) => 1.0 / spring.share_ending_at(bend))
   overhang = max(inches.to_float(job.overhang), shortest_overhang * wanted.length)
   line = with_overhang(with_overhang(overbent.reversed(), overhang).reversed(), overhang)
 
@@ -240,7 +240,10 @@ pub fn Form.cut_finer(self, trial: Trial) -> (Form, Trial)? {
 
 // The outside face from the second block to the last, once the clamps are off.
 fn Form.released_face(self, line: [Point]) -> List<Point> {
-  released = polyline.scale_bends(line[@block_rays[1]..], bend => @springback.share_of(bend))
+  released = polyline.scale_bends(
+    line[@block_rays[1]..],
+    (bend, leeway) => @springback.share_around(bend, leeway),
+  )
   polyline.offset(released, @thickness / 2.0)
 }
 

@@ -5,13 +5,13 @@
 // once from the plan's exact data, and once from the text that the builder is given.
 import random
 import vectors { vec2 }
-import ./bench { Bench, Peg, Rest, Spot, distance_to, marks_per_inch }
+import ./bench { Bench, Peg, Rest, Sample, Spot, Wood, distance_to, marks_per_inch }
 import ./drawn {
-  Drawn, job_with_odd_point, round_job, sparse_and_crowded_jobs, usual_job, v_shaped_job,
-  varied_job,
+  Drawn, job_with_jump, job_with_odd_point, job_with_pieces, round_job, sparse_and_crowded_jobs,
+  usual_job, v_shaped_job, varied_job,
 }
 import ./helpers { arc, job_for }
-import ./inches { at_most, to_float }
+import ./inches { Length, at_most, to_float }
 import ./job { Job, Stock }
 import ./plan { Plan, Station }
 import ./polyline
@@ -41,20 +41,28 @@ fn bench_for(stock: Stock, layers: Int, stations: [Station]) -> Bench {
   }
 }
 
-fn kept_share(stock: Stock, layers: Int) -> F64 {
-  piece = stock.pieces.batches[0]
-  opened = to_float(piece.relaxed[0] - piece.bent)
-  1.0
-    - opened / (to_float(piece.relaxed[0]) + to_float(stock.thickness) / 2.0) / F64(layers * layers)
+fn mean(radii: [Length]) -> F64 { radii.sum(radius => to_float(radius)) / F64(radii.size) }
+
+// `relaxed` picks the radius that stands for the pieces that were bent alike.
+fn wood_by(stock: Stock, layers: Int, relaxed: fn([Length]) -> F64) -> Wood {
+  half = to_float(stock.thickness) / 2.0
+  samples = stock.pieces.batches.map(batch => Sample {
+    given: 1.0 / (to_float(batch.bent) + half),
+    kept: 1.0 / (relaxed(batch.relaxed) + half),
+  })
+
+  Wood { samples, layers }
 }
+
+fn wood_for(stock: Stock, layers: Int) -> Wood { wood_by(stock, layers, mean) }
 
 // The furthest that the rib is from the true curve, or from any point that was given. The true
 // curve starts at the origin, with its outside on the left.
-fn overall_miss(job: Job, form: Bench, rest: Rest, share: F64, truth: [Spot]) -> F64 {
-  rib = form.rib(rest, share, truth)
+fn overall_miss(job: Job, form: Bench, rest: Rest, wood: Wood, truth: [Spot]) -> F64 {
+  rib = form.rib(rest, wood, truth)
   (first_x, first_y) = job.points[0]
   flip = if job.outside == :right { -1.0 } else { 1.0 }
-  var furthest = form.miss(rest, share, truth)
+  var furthest = form.miss(rest, wood, truth)
   for (x, y) in job.points {
     spot = vec2(to_float(x - first_x), flip * to_float(y - first_y))
     furthest = max(furthest, distance_to(rib, spot))
@@ -86,7 +94,7 @@ fn check_data(job: Job, made: Plan, truth: [Spot]) {
   expect radius.is_near(to_float(made.tightest.radius), 0.005 * radius)
   expect made.tightest.radius * made.layers >= stock.tightest_radius
 
-  miss = overall_miss(job, form, rest, kept_share(stock, made.layers), truth)
+  miss = overall_miss(job, form, rest, wood_for(stock, made.layers), truth)
   expect miss.is_near(made.worst_miss, 0.005)
   expect made.worst_miss <= to_float(job.tolerance)
 }
@@ -119,15 +127,16 @@ fn check_text(job: Job, text: Str, truth: [Spot]) {
   expect radius >= 0.9999 * limit
   expect rest.most_curvature_near(sheet.tightest_block) >= 0.98 * rest.most_curvature
 
-  share = kept_share(stock, sheet.layers)
-  miss = overall_miss(job, form, rest, share, truth)
+  wood = wood_for(stock, sheet.layers)
+  miss = overall_miss(job, form, rest, wood, truth)
+  share = wood.kept_share(1.0 / (sheet.radius + to_float(stock.thickness) / 2.0))
   expect sheet.kept_percent.is_near(100.0 * share, 0.051) and sheet.mark_block == 1
   expect sheet.rib_length.is_near(F64(truth.size - 1) / F64(marks_per_inch), 0.011)
   expect miss.is_near(sheet.miss, 0.006)
   expect miss <= 1.02 * to_float(job.tolerance)
 
   // A strip of the printed length has the whole rib in it.
-  past_last_block = max(sheet.rib_length - form.room_for_rib(rest, share), 0.0)
+  past_last_block = max(sheet.rib_length - form.room_for_rib(rest, wood), 0.0)
   expect sheet.strip_length.is_near(form.longer_face(rest) + past_last_block + 0.05, 0.06)
 }
 
@@ -256,7 +265,7 @@ fn check_limits_as_printed(job: Job, truth: [Spot]) {
   rest = form.rest()
   radius = 1.0 / rest.most_curvature - form.thickness / 2.0
   expect radius * F64(sheet.layers) >= 0.9999 * to_float(job.stock.tightest_radius)
-  expect overall_miss(job, form, rest, kept_share(job.stock, sheet.layers), truth)
+  expect overall_miss(job, form, rest, wood_for(job.stock, sheet.layers), truth)
     <= 1.005 * to_float(job.tolerance)
 }
 
@@ -305,7 +314,7 @@ test "points that crowd the others cost no layer, and put no wave in the rib" (s
 
   sheet = printout.read(report.plan_text(crowded, made))
   form = sheet.built()
-  miss = form.miss(form.rest(), kept_share(crowded.stock, sheet.layers), marks_of(sparse))
+  miss = form.miss(form.rest(), wood_for(crowded.stock, sheet.layers), marks_of(sparse))
   expect miss <= sheet.miss + 0.006
 }
 
@@ -325,7 +334,7 @@ fn check_long_rib(points: Int, odd_one: Int) {
   job = Job { ..job_for(line), blocks: 8 }
   (shop, made) = with_enough_clamps(job) else panic("the job was refused")
   form = bench_for(job.stock, made.layers, made.stations)
-  miss = overall_miss(shop, form, form.rest(), kept_share(job.stock, made.layers), marks_of(job))
+  miss = overall_miss(shop, form, form.rest(), wood_for(job.stock, made.layers), marks_of(job))
   expect made.points_left_out == 0 and miss.is_near(made.worst_miss, 0.005)
 }
 
@@ -346,4 +355,31 @@ test "it covers both, on any rib of 10 to 40 feet" (seed: u16) {
   var rng = random.new(seed)
   points = rng.between(100, 380)
   check_long_rib(points, odd_one: rng.between(2, points - 2))
+}
+
+test "a plan from several test pieces does what it says" (seed: u16) {
+  set_time_limit(120s)
+  order = job_with_pieces(seed)
+  (job, made) = with_enough_clamps(order.job) else return
+  check_plan(job, made, order.truth)
+}
+
+fn check_jump(seed: u16, margin: F64) {
+  order = job_with_jump(seed)
+  (job, made) = with_enough_clamps(order.job) else return
+  form = bench_for(job.stock, made.layers, made.stations)
+  miss = overall_miss(job, form, form.rest(), wood_for(job.stock, made.layers), order.truth)
+  expect miss <= made.worst_miss + margin
+}
+
+// With each joint sprung back by its middle alone, the plan said 0.090, and the rib was 0.095 off.
+test "the miss covers a rib whose bend is just where the bend kept jumps" {
+  set_time_limit(120s)
+  check_jump(8, margin: 0.002)
+}
+
+// The model's own steps can straddle the jump.
+test "it covers any such rib" (seed: u16) {
+  set_time_limit(120s)
+  check_jump(seed, margin: 0.005)
 }

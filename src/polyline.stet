@@ -78,13 +78,19 @@ pub fn extended(line: [Point], distance: F64) -> List<Point> {
   line + List.filled_by(line.size, at => end + piece.scale(F64(at + 1)))
 }
 
-// Multiplies every bend by the factor for its own curvature, and keeps every length and the first
-// piece.
-pub fn scale_bends(line: [Point], factor_for: fn(F64) -> F64) -> List<Point> {
+// Multiplies every bend by its own factor, and keeps every length and the first piece.
+//
+// A joint stands for half of each of its pieces. `factor_for` gets its curvature, and how far that
+// varies either way along them.
+pub fn scale_bends(line: [Point], factor_for: fn(F64, F64) -> F64) -> List<Point> {
+  turns = List.filled_by(line.size - 2, joint => turn(line, joint + 1))
+  bends = List.filled_by(turns.size, joint => 2.0 * turns[joint] / reach_at(line, joint + 1))
   var points = copy line[..2], swing = 0.0
-  for at in 1..line.size - 1 {
-    angle = turn(line, at)
-    swing += (factor_for(2.0 * angle / reach_at(line, at)) - 1.0) * angle
+  for joint, bend in bends {
+    (before, after) = (bends[max(joint - 1, 0)], bends[min(joint + 1, bends.size - 1)])
+    range = max(bend, max(before, after)) - min(bend, min(before, after))
+    swing += (factor_for(bend, range / 4.0) - 1.0) * turns[joint]
+    at = joint + 1
     points.push(points[at] + (line[at + 1] - line[at]).rotate(direction(swing)))
   }
 

@@ -27,7 +27,7 @@ test "a line is extended along its last piece" {
 }
 
 test "halving the bends of a full circle opens it to a half circle of twice the radius" {
-  opened = scale_bends(arc(10.0, 360.0, 200), _ => 0.5)
+  opened = scale_bends(arc(10.0, 360.0, 200), (_, _) => 0.5)
   expect is_within_percent((opened[200] - opened[0]).length(), 40.0, 0.01)
   expect is_within_percent(length(opened), 20.0 * pi, 0.01)
 }
@@ -67,4 +67,13 @@ test "a line meets itself if it crosses, or only comes too close" {
   expect not meets_itself(arc(10.0, 350.0, 200), 1.0)
   expect meets_itself(arc(10.0, 350.0, 200), 2.0)
   expect meets_itself(arc(10.0, 400.0, 21), 0.0)
+}
+
+test "each bend is scaled by its own factor, and is told how much it varies" {
+  var line: List<Point> = [vec2(0.0, 0.0)]
+  for angle in [0.0, 0.1, 0.3, 0.6] { line.push(line[line.size - 1] + direction(angle)) }
+  scaled = scale_bends(line, (bend, leeway) => 1.0 + bend + 10.0 * leeway)
+  for at, angle in [0.1 * 1.35, 0.2 * 1.7, 0.3 * 1.55] {
+    expect turn(scaled, at + 1).is_near(angle, 1e-12)
+  }
 }

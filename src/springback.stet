@@ -33,6 +33,26 @@ pub fn of(stock: Stock, layers: Layers) -> Springback {
 // The share that's kept of this bend on the form.
 pub fn Springback.share_of(self, given: F64) -> F64 { @share_at(given.abs(), knot => knot.given) }
 
+// The share that's kept by a stretch whose bend runs evenly from `leeway` under `given` to as much
+// over it. The bend kept can all but jump between two pieces, and then the stretch's middle alone
+// would count the jump for all of the stretch, or for none of it.
+pub fn Springback.share_around(self, given: F64, leeway: F64) -> F64 {
+  if @knots.size == 1 { return @knots[0].share }
+  bend = given.abs()
+  (low, high) = (bend - min(leeway, bend), bend + min(leeway, bend))
+  first = @knots.partition_point(knot => knot.given <= low)
+  passed = @knots[first..].partition_point(knot => knot.given < high)
+  if passed == 0 { return @share_of(bend) }
+
+  var from = Knot { given: low, share: @share_of(low) }, kept = 0.0
+  for to in @knots[first..first + passed] + [Knot { given: high, share: @share_of(high) }] {
+    kept += (to.given - from.given) * (from.kept() + to.kept()) / 2.0
+    from = to
+  }
+
+  kept / (high - low) / bend
+}
+
 // The share that's kept of the bend on the form that ends as this one.
 pub fn Springback.share_ending_at(self, kept: F64) -> F64 {
   @share_at(kept.abs(), knot => knot.kept())

@@ -98,3 +98,12 @@ test "wood that's bent harder never ends straighter, or tighter than it was bent
     before = kept
   }
 }
+
+test "a stretch keeps the mean of what's kept along it" {
+  (spring, bend) = (of(three_radii(), each(1, 2)), 0.005 * F64(each(1..50)))
+  leeway = bend * each(0.0, 0.02, 0.9)
+  bends = List.filled_by(1000, at => bend + leeway * (F64(at) - 499.5) / 500.0)
+  mean = bends.sum(given => given * spring.share_of(given)) / 1000.0
+  expect (bend * spring.share_around(-bend, leeway)).is_near(mean, 1e-7)
+  expect spring.share_around(0.0, leeway) == spring.share_of(0.0)
+}
