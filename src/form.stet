@@ -238,6 +238,13 @@ pub fn Form.cut_finer(self, trial: Trial) -> (Form, Trial)? {
   (finer, try finer.bend(blocks, start))
 }
 
+// The same strip on the same blocks, if it springs back in another way.
+pub fn Form.in_other_wood(self, trial: Trial, take spring: Springback) -> (Form, Trial) {
+  other = Form { ..self, springback: spring }
+  released = Trial { ..trial, misses: other.misses(trial.shape.line) }
+  (other, released)
+}
+
 // The outside face from the second block to the last, once the clamps are off.
 fn Form.released_face(self, line: [Point]) -> List<Point> {
   released = polyline.scale_bends(

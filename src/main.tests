@@ -298,3 +298,23 @@ test "layers and refusals go by the share at the rib's own bend" with scenarios 
     expect result.stderr.contains("the strip would break.")
   })
 }
+
+test "pieces that were bent alike get their mean's plan, and a spread that may pass the tolerance"
+    with scenarios {
+  set_time_limit(120s)
+  (other, off) = each(("", "0.27"), ("test 24 32", "0.15"))
+  with_tool(() => {
+    result = run_dory_in(["test-bent 12", "test-relaxed 14", other, "test 12 15"])
+    spread = "Spread:     your pieces differ enough to put the rib {off} in off the curve.\n"
+    expect result.exit_code == 0 and result.stdout.contains(spread)
+    expect result.stdout.replace(spread, "") == run_dory_in(["test 12 14-1/2", other]).stdout
+  })
+}
+
+test "pieces that ended alike too have the plan's miss as their spread" with scenarios {
+  with_tool(() => {
+    expect run_dory_in(["test 12 14-1/2", "test 12 14-1/2"]).stdout.contains(
+      "of its bend, and ends within 0.013 in of the curve.\nSpread:     your pieces differ enough to put the rib 0.02 in off"
+    )
+  })
+}

@@ -15,7 +15,7 @@ import ./inches { Length, at_most, to_float }
 import ./job { Job, Stock }
 import ./plan { Plan, Station }
 import ./polyline
-import ./printout
+import ./printout { Printout }
 import ./report
 import ./wanted
 
@@ -99,6 +99,23 @@ fn check_data(job: Job, made: Plan, truth: [Spot]) {
   expect made.worst_miss <= to_float(job.tolerance)
 }
 
+fn check_advice(job: Job, sheet: Printout, rest: Rest, truth: [Spot]) {
+  batches = job.stock.pieces.batches
+  half = to_float(job.stock.thickness) / 2.0
+  like = ((F64(sheet.layers) * (sheet.radius + half) - half) * 1000.0 + 1e-6).floor() / 1000.0
+  is_outside = batches.all(batch => to_float(batch.bent) < like)
+    or batches.all(batch => to_float(batch.bent) > like)
+  expect sheet.radius_to_try == if batches.size > 1 and is_outside { some(like) } else { none }
+
+  expect (sheet.spread is not none) == batches.any(batch => batch.relaxed.size > 1)
+  spread = sheet.spread else return
+  least = wood_by(job.stock, sheet.layers, radii => to_float(radii.sorted()[0]))
+  most = wood_by(job.stock, sheet.layers, radii => to_float(radii.sorted()[radii.size - 1]))
+  misses = [least, most].map(wood => overall_miss(job, sheet.built(), rest, wood, truth))
+  furthest = max(sheet.miss, max(misses[0], misses[1]))
+  expect spread >= sheet.miss and spread.is_near(furthest + 0.005, 0.005 + 0.006)
+}
+
 // The margins allow for the printed numbers' rounding, and for the two solvers' finite steps.
 fn check_text(job: Job, text: Str, truth: [Spot]) {
   stock = job.stock
@@ -134,6 +151,7 @@ fn check_text(job: Job, text: Str, truth: [Spot]) {
   expect sheet.rib_length.is_near(F64(truth.size - 1) / F64(marks_per_inch), 0.011)
   expect miss.is_near(sheet.miss, 0.006)
   expect miss <= 1.02 * to_float(job.tolerance)
+  check_advice(job, sheet, rest, truth)
 
   // A strip of the printed length has the whole rib in it.
   past_last_block = max(sheet.rib_length - form.room_for_rib(rest, wood), 0.0)
@@ -382,4 +400,18 @@ test "the miss covers a rib whose bend is just where the bend kept jumps" {
 test "it covers any such rib" (seed: u16) {
   set_time_limit(120s)
   check_jump(seed, margin: 0.005)
+}
+
+const dory_sample: [u8] = embed "../examples/dory.rib"
+
+test "the dory that was 0.41 in out from one piece is within its miss from all three" {
+  set_time_limit(120s)
+  text = dory_sample.utf8_lossy()
+  (one, three) = (job.parse(text), job.parse("{text}test 24 32\ntest 48 72\n"))
+  misses = [one, three].map(order => {
+    form = printout.read(report.plan_text(order, plan.make(order))).built()
+    form.miss(form.rest(), wood_for(three.stock, 1), marks_of(three))
+  })
+
+  expect misses[0].is_near(0.41, 0.01) and misses[1] <= plan.make(three).worst_miss + 0.002
 }

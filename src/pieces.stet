@@ -9,8 +9,17 @@ pub data Batch { bent: Length, relaxed: List<Length> }
 
 fn Batch.total(self) -> i128 { @relaxed.sum(radius => i128(radius)) }
 
+// Which relaxed radius stands for a batch. A plan goes by the mean.
+pub type Reading = smallest | mean | largest
+
 // In inches.
-pub fn Batch.mean(self) -> F64 { F64(@total()) / F64(@relaxed.size) / F64(inches.per_inch) }
+pub fn Batch.relaxed_by(self, reading: Reading) -> F64 {
+  match reading {
+    :smallest => inches.to_float(@relaxed.min() else panic("a batch has pieces"))
+    :mean => F64(@total()) / F64(@relaxed.size) / F64(inches.per_inch)
+    :largest => inches.to_float(@relaxed.max() else panic("a batch has pieces"))
+  }
+}
 
 // Compares the means exactly.
 fn Batch.ends_tighter_than(self, other: Batch) -> Bool {

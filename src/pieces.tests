@@ -7,7 +7,7 @@ fn gather_radii(radii: [(Length, Length)]) -> Pieces {
 test "pieces with one bent radius count as one, at their mean" {
   batches = gather_radii([(12, 15), (24, 32), (12, 14)]).batches
   expect batches == [Batch { bent: 12, relaxed: [14, 15] }, Batch { bent: 24, relaxed: [32] }]
-  expect batches[0].mean() == 14.5e-6
+  expect Reading.all.map(reading => batches[0].relaxed_by(reading)) == [14e-6, 14.5e-6, 15e-6]
 }
 
 test "the tightest two neighbors that are out of order are named" {

@@ -12,6 +12,7 @@ import ./job { Job, Side }
 import ./polyline { Point }
 import ./promises { Basis, keeps_the_rules, makes_the_rib }
 import ./rounding { Places, on_baseline }
+import ./spread
 import ./strip { Contact }
 import ./wanted { Wanted }
 import ./wood { Layers }
@@ -31,6 +32,7 @@ pub data Plan {
   places: Places,  // The decimal places that the positions have to be given to.
   tightest: Bend,
   worst_miss: F64,
+  spread: F64?,  // Only advice. It's there if any two test pieces were bent alike.
   rib_length: F64,
   strip_length: F64,  // From the first block to the last, along the longer face, plus the run-on.
   run_on: F64,        // How far the rib goes past the last block, if it does.
@@ -314,6 +316,7 @@ fn checked_plan(job: Job, curve: Wanted, layers: Layers, jig: Form, trial: Trial
     places: rounding.places_needed(jig, trial, positions, aim_for_rounding),
     tightest: safe.tightest,
     worst_miss: safe.worst_miss,
+    spread: spread.of(job.stock, layers, jig, trial, positions, safe.worst_miss),
     rib_length: curve.length,
     strip_length: run_on + max(
       polyline.length(polyline.offset(line, half)),

@@ -18,6 +18,8 @@ pub data Printout {
   limit: F64,
   kept_percent: F64,
   miss: F64,
+  radius_to_try: F64?,
+  spread: F64?,
   rows: List<Row>,
   clamped: List<Int>,
   clamps_taken: Int,
@@ -36,6 +38,10 @@ fn between(text: Str, before: Str, after: Str) -> Text {
 
 fn number(text: Str) -> F64 {
   text.trim().replace(",", "").to_float() else panic("not a number")
+}
+
+fn number_if_there(text: Str, before: Str, after: Str) -> F64? {
+  if text.contains(before) { number(between(text, before, after)) } else { none }
 }
 
 fn whole(text: Str) -> Int { text.trim().to_int() else panic("not a whole number") }
@@ -74,6 +80,8 @@ pub fn read(text: Str) -> Printout {
     limit: number(between(text, "The limit is", "in.")),
     kept_percent: number(between(text, "the rib keeps", "%")),
     miss: number(between(text, "ends within", "in of the curve")),
+    radius_to_try: number_if_there(text, "Try one at", "in."),
+    spread: number_if_there(text, "enough to put the rib", "in off"),
     rows: rows_in(between(text, "\n\n", "\n\n")),
     clamped: blocks_in(between(text, "Clamped:", ".")),
     clamps_taken: whole(between(text, "That takes", "of")),

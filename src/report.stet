@@ -17,7 +17,7 @@ fn strip_section(job: Job, plan: Plan) -> Text {
     Length:     {rounded_up(plan.strip_length, 1)} in from the first block to {end_text(plan)}, plus some to grip.
     Tightest:   {bend_text(plan.tightest)}. The limit is {limit_text(job, plan.layers)} in.
     Springback: the rib keeps {kept_text(job, plan)}, and ends within {rounded_up(plan.worst_miss, 3)} in of the curve.
-    {untested_line(job, plan)}
+    {untested_line(job, plan)}{spread_line(plan)}
     """
 }
 
@@ -36,6 +36,13 @@ fn untested_line(job: Job, plan: Plan) -> Text {
   if tightest.bent <= radius <= gentlest.bent { return "" }
   shown = (F64(radius) / F64(inches.per_inch)).without_exponent()
   "Untested:   no piece was bent like the tightest bend. Try one at {shown} in.\n"
+}
+
+// It goes by way of thousandths, since 100 times a float of 0.07 is a little more than 7.
+fn spread_line(plan: Plan) -> Text {
+  spread = plan.spread else return ""
+  hundredths = ((spread * 1000.0).ceil() / 10.0).ceil()
+  "Spread:     your pieces differ enough to put the rib {fixed(hundredths / 100.0, 2)} in off the curve.\n"
 }
 
 fn end_text(plan: Plan) -> Text {

@@ -1,6 +1,7 @@
 import vectors { vec2 }
 import ./helpers { arc, job_for, tested }
 import ./job { Stock }
+import ./pieces { TestPiece }
 
 fn sample() -> Plan {
   Plan {
@@ -14,6 +15,7 @@ fn sample() -> Plan {
     places: 3,
     tightest: Bend { radius: 7_123_999, nearest_block: 1 },
     worst_miss: 0.0301,
+    spread: none,
     rib_length: 30.004,
     strip_length: 42.01,
     run_on: 0.0,
@@ -148,6 +150,13 @@ test "pieces with just one bent radius get the words for one piece" {
   expect text.contains("keeps 80.0% of its bend, and") and not text.contains("Untested")
 }
 
+test "the spread comes next, rounded up to a hundredth" {
+  (spread, shown) = each((0.26001, "0.27"), (0.07, "0.07"), (0.0, "0.00"), (1.5, "1.50"))
+  line = "Spread:     your pieces differ enough to put the rib {shown} in off the curve.\n\nBlock"
+  expect text_with(two_radii, Plan { ..bent_to(12_000_000), spread }).contains("the curve.\n{line}")
+  expect text_with(two_radii, Plan { ..bent_to(7_000_000), spread }).contains("at 7 in.\n{line}")
+}
+
 // Most of these are absurd, and have to be refused in words.
 type Few = Int where 0 <= it <= 4
 
@@ -183,6 +192,29 @@ test "any job gets a plan or a refusal, with real numbers in it" (
     tolerance: sizes[6].length,
   }
 
+  text = plan_text(job, plan.make(job)) catch e { refusal_text(job, e.reason) }
+  expect not text.contains("NaN") and not text.lower_ascii().contains("inf")
+}
+
+type Extremes = List<(Extreme, Extreme)> where 2 <= it.size <= 4
+
+test "so does one with any pieces that are in order" (
+  radii: Extremes,
+  sizes: [Extreme; 2],
+  is_straight: Bool,
+) {
+  set_time_limit(120s)
+  given = radii.map(((a, b)) => TestPiece {
+    bent: min(a.length, b.length),
+    relaxed: max(a.length, b.length),
+  })
+
+  found = pieces.gather(given) catch _ { return }
+  plain = job_for(
+    arc(if is_straight { 900_000.0 } else { 20.0 }, if is_straight { 0.001 } else { 40.0 }, 4)
+  )
+  stock = Stock { ..plain.stock, thickness: sizes[0].length, pieces: found }
+  job = Job { ..plain, stock, blocks: 6, tolerance: sizes[1].length }
   text = plan_text(job, plan.make(job)) catch e { refusal_text(job, e.reason) }
   expect not text.contains("NaN") and not text.lower_ascii().contains("inf")
 }

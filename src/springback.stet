@@ -2,6 +2,7 @@
 // radius, in inches, and a reverse bend is treated alike.
 import ./inches
 import ./job { Stock }
+import ./pieces { Reading }
 import ./wood { Layers }
 
 // A bend that a test piece tells of, and the share of it that's kept.
@@ -16,11 +17,11 @@ pub type Springback { knots: List<Knot> }
 // A layer is strained as a solid strip is at 1/`layers` of its bend, and would open as that does.
 // But the glue makes the layers act as one beam, which is `layers` squared times as stiff as the
 // loose stack, so the rib opens that many times less.
-pub fn of(stock: Stock, layers: Layers) -> Springback {
+pub fn of(stock: Stock, layers: Layers, reading: Reading = :mean) -> Springback {
   to_centerline = inches.to_float(stock.thickness) / 2.0
   knots = stock.pieces.batches.reversed().map(batch => {
     bent = inches.to_float(batch.bent) + to_centerline
-    relaxed = batch.mean() + to_centerline
+    relaxed = batch.relaxed_by(reading) + to_centerline
     Knot {
       given: F64(layers) / bent,
       share: 1.0 - (1.0 - bent / relaxed) / (F64(layers) * F64(layers)),
