@@ -26,8 +26,15 @@ fn Batch.ends_tighter_than(self, other: Batch) -> Bool {
   @total() * i128(other.relaxed.size) < other.total() * i128(@relaxed.size)
 }
 
-// There's at least one batch, and the tightest comes first.
+// The tightest batch comes first, and each one's mean is less than the next one's.
 pub type Pieces { pub readonly batches: List<Batch> }
+  claim @batches.size >= 1
+  claim every at in 1..@batches.size { @batches[at - 1].bent < @batches[at].bent }
+  claim every at in 1..@batches.size { has_smaller_mean(@batches[at - 1], @batches[at]) }
+
+spec fn has_smaller_mean(batch: Batch, other: Batch) -> Bool {
+  batch.relaxed.sum() * other.relaxed.size < other.relaxed.sum() * batch.relaxed.size
+}
 
 // The bent radii of two neighboring batches, where the tighter one didn't end tighter.
 pub data OutOfOrder { tighter: Length, gentler: Length }
@@ -36,10 +43,36 @@ pub data OutOfOrder { tighter: Length, gentler: Length }
 pub fn gather(given: [TestPiece]) -> Pieces {
   require given.size >= 1
 
-  radii = given.map(piece => (piece.bent, piece.relaxed)).sorted()
-  batches = radii
-    .chunks_by(pair => pair.0)
-    .map(run => Batch { bent: run[0].0, relaxed: run.map(pair => pair.1) })
+  claim if succeeds {
+    every piece in given {
+      any batch in result.batches {
+        batch.bent == piece.bent and batch.relaxed.has(piece.relaxed)
+      }
+    }
+  }
+
+  batched(in_order(given))
+}
+
+fn batched(radii: [(Length, Length)]) -> Pieces {
+  require radii.size >= 1
+  proved require every at in 1..radii.size { radii[at - 1].0 <= radii[at].0 }
+
+  claim if succeeds {
+    every pair in radii {
+      any batch in result.batches { batch.bent == pair.0 and batch.relaxed.has(pair.1) }
+    }
+  }
+
+  runs = radii.chunks_by(pair => pair.0)
+  batches = runs.map(run => Batch { bent: run[0].0, relaxed: run.map(pair => pair.1) })
+  proof each_is_in_a_run(radii)
+  proof runs_widen(radii)
+  prove every at in 1..batches.size { batches[at - 1].bent < batches[at].bent }
+  prove every at in 0..runs.size {
+    every pair in runs[at] { batches[at].relaxed.has(pair.1) }
+  }
+
   for at in 1..batches.size {
     if not batches[at - 1].ends_tighter_than(batches[at]) {
       fail OutOfOrder { tighter: batches[at - 1].bent, gentler: batches[at].bent }
@@ -47,4 +80,44 @@ pub fn gather(given: [TestPiece]) -> Pieces {
   }
 
   Pieces { batches }
+}
+
+fn in_order(given: [TestPiece]) -> List<(Length, Length)> {
+  given.map(piece => (piece.bent, piece.relaxed)).sorted()
+}
+
+// Nothing else of the pieces goes into a job, so their order can't change its answer.
+pub proof fn order_is_ignored(given: [TestPiece], shuffled: [TestPiece]) {
+  require given.size >= 1, is_permutation(given, shuffled)
+
+  claim if gather(given) returns found { gather(shuffled) returns same and identical(same, found) }
+  claim if gather(given) fails OutOfOrder { tighter, gentler } {
+    gather(shuffled) fails OutOfOrder { tighter: t, gentler: g } and t == tighter and g == gentler
+  }
+
+  permutation_map(given, shuffled, piece => (piece.bent, piece.relaxed))
+  prove is_permutation(in_order(given), in_order(shuffled))
+  permutation_sorted(in_order(given), in_order(shuffled), (a, b) => a < b)
+  prove identical(in_order(given), in_order(shuffled))
+}
+
+proof fn each_is_in_a_run(radii: [(Length, Length)]) {
+  decreases radii.size
+  claim every pair in radii {
+    any run in radii.chunks_by(other => other.0) { run.has(pair) and run[0].0 == pair.0 }
+  }
+
+  if radii.size > 0 {
+    each_is_in_a_run(radii[radii.chunks_by(other => other.0)[0].size..])
+  }
+}
+
+proof fn runs_widen(radii: [(Length, Length)]) {
+  require every at in 1..radii.size { radii[at - 1].0 <= radii[at].0 }
+  decreases radii.size
+
+  spec runs = radii.chunks_by(pair => pair.0)
+  claim every at in 1..runs.size { runs[at - 1][0].0 < runs[at][0].0 }
+
+  if radii.size > 0 { runs_widen(radii[runs[0].size..]) }
 }

@@ -42,6 +42,7 @@ pub spec fn makes_the_rib(job: Job, curve: Wanted, plan: Plan) -> Bool {
     and springs_back(job, curve, plan, basis)
     and covers_each_point(curve, plan, basis)
     and allows_for_error(plan, basis)
+    and gives_the_spread(job, plan)
 }
 
 pub spec fn lists_each_block(job: Job, plan: Plan, basis: Basis) -> Bool {
@@ -114,4 +115,10 @@ pub spec fn allows_for_error(plan: Plan, basis: Basis) -> Bool {
   caution.figures(basis.jig, basis.trial, basis.positions) is some(safe)
     and plan.worst_miss >= safe.worst_miss
     and plan.tightest.radius <= safe.tightest.radius
+}
+
+// There's a spread just when some pieces were bent alike, and it's never less than the miss.
+pub spec fn gives_the_spread(job: Job, plan: Plan) -> Bool {
+  (plan.spread is none) == job.stock.pieces.batches.all(batch => batch.relaxed.size == 1)
+    and if plan.spread is some(spread) { not (spread < plan.worst_miss) }
 }

@@ -18,6 +18,9 @@ pub fn of(
   positions: [Point],
   miss: F64,
 ) -> F64? {
+  claim (result is none) == every batch in stock.pieces.batches { batch.relaxed.size == 1 }
+  claim if result is some(spread) { not (spread < miss) }
+
   if stock.pieces.batches.all(batch => batch.relaxed.size == 1) { return none }
 
   var furthest = miss
