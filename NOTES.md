@@ -33,7 +33,7 @@ None.
 - `test-bent` without `test-relaxed`, or the other way around, is a mistake even beside `test` lines.
 - The share on the Springback line and the radius on the Untested line come from the tightest radius
   as it's printed, so they can be checked by hand. An unbent strip has the gentlest piece's share.
-- The spread is only advice. Its two woods are used even if a piece bent tighter ends straighter there.
+- The spread's two woods are used even if, in one of them, a piece bent tighter ends straighter.
 - The wood's stiffness is an optional setting, with a rough figure for steamed oak. Nothing but the
   forces depends on it.
 - The wanted curve is the rib's outside face, where the planking lies.

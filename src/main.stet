@@ -16,13 +16,16 @@ import ./report
 //   width W, thickness T   the strip's section. It bends across its thickness
 //   tightest-radius R      the smallest inside radius that the solid strip survives
 //   thinnest-layer T       the thinnest layer that the shop can cut
-//   test-bent R            a test piece's inside radius on its form
-//   test-relaxed R         its inside radius once it was let go
+//   test BENT RELAXED      one or more: a test piece's inside radius on its form, and once let go
 //   clamps N               how many the shop owns
 //   point X Y              three or more, in order, along the rib's outside face
 //
+// Test pieces have the stock's full thickness. Each place on the strip springs back by its own
+// bend, but the strip's shape and forces on the form still take the wood as evenly stiff.
+//
 // These are optional:
 //
+//   test-bent R            with test-relaxed R, one more test piece, or the only one
 //   blocks N               how many the form has, from 5 to 100 (15)
 //   overhang L             extra strip at each end, for leverage (6)
 //   tolerance D            how far the rib may be from the curve (1/8)

@@ -54,7 +54,8 @@ test "a job that can't be read exits with 2" with scenarios {
 
 test "the help describes the job file" with scenarios {
   with_tool(() => {
-    expect run_command("--help").stdout.contains("tightest-radius R")
+    help = run_command("--help").stdout
+    expect help.contains(each("tightest-radius R", "test BENT RELAXED", "evenly stiff"))
   })
 }
 

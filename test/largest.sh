@@ -27,6 +27,18 @@ awk '
   /^Clamped/ { for (i = 1; i < NF; i++) if ($i == "takes") clamps = $(i + 1) }
   END { exit !(blocks == 100 && clamps >= 2 && clamps <= 12) }' plan
 
+# It also takes 100,000 test pieces, with two at each radius.
+awk 'BEGIN {
+  for (i = 0; i < 100000; i++) {
+    bent = 4 + int(i / 2) * 0.004
+    printf "test %.6f %.6f\n", bent, bent * (1.1 + bent / 200 + i % 2 * 0.01)
+  }
+}' > pieces
+grep -v '^test-' job | cat - pieces | "$PROGRAM" - > plan
+head -5 plan
+grep -q "of its tightest bend" plan
+grep -q "^Spread: " plan
+
 # With one clamp it's refused. The number that's named gets a plan, and one fewer doesn't.
 with_clamps() { sed "s/^clamps .*/clamps $1/" job | "$PROGRAM" - > plan 2> refusal; }
 
