@@ -1,5 +1,6 @@
 import random
 import vectors { vec2 }
+import ./drawn { job_with_pieces }
 import ./helpers {
   arc, form_for, is_within_percent, job_for, measured, rounded_to_sixteenths, tested, wineglass,
 }
@@ -132,8 +133,16 @@ test "a number of layers isn't passed over if the search can make it work" (seed
     blocks: rng.between(8, 14),
   }
 
-  layers = rng.between(1, 3)
-  jig = form_for(rough, layers)
+  check_none_is_hopeless(form_for(rough, rng.between(1, 3)))
+}
+
+test "nor is it with several test pieces" (seed: u16) {
+  set_time_limit(120s)
+  job = Job { ..job_with_pieces(seed).job, blocks: 7 }
+  check_none_is_hopeless(form_for(job, 1 + Int(seed) % 3))
+}
+
+fn check_none_is_hopeless(jig: Form) {
   for trial in clamping.options(jig, Aim { tolerance: 0.125, least_radius: 100_000_000 }) {
     radius = inches.Length.of(jig.tightest_bend(trial.shape.line).radius) else continue
     aim = Aim { tolerance: trial.worst_miss(), least_radius: radius }
