@@ -97,7 +97,6 @@ pub proof fn order_is_ignored(given: [TestPiece], shuffled: [TestPiece]) {
 
   permutation_map(given, shuffled, piece => (piece.bent, piece.relaxed))
   prove is_permutation(in_order(given), in_order(shuffled))
-  permutation_sorted(in_order(given), in_order(shuffled), (a, b) => a < b)
   prove identical(in_order(given), in_order(shuffled))
 }
 
