@@ -22,6 +22,8 @@ None.
 10. The wood that the plan assumes, bent like any of my test pieces, opens as that piece did, or as
     their mean where they share a radius. Bent harder, it never ends straighter.
 11. The order of my test pieces never changes the answer.
+12. With `tape`, every position that's printed is a mark on my tape, and all of these rules hold with
+    the blocks on those very marks.
 
 ## Other rules
 
@@ -69,11 +71,14 @@ None.
 - The rib may run on, straight, past the last block, most often with a short overhang. The strip's
   length then goes to the rib's end, and the plan says so.
 - Forces, gaps, the miss and the strip's length are rounded up, and the tightest radius down.
-- Positions are printed to a thousandth of an inch, or as much finer as it takes, down to a millionth,
-  for the form as printed to keep the tolerance and the bending limit, with each force within 5% of
-  the largest, each gap within 0.01 in, the miss within 0.004 in and the tightest radius within 1.5%.
+- Without `tape`, positions are printed to a thousandth of an inch, or as much finer as it takes, down
+  to a millionth, for the form as printed to keep the tolerance and the bending limit, with each force
+  within 5% of the largest, each gap within 0.01 in, the miss within 0.004 in and the tightest radius
+  within 1.5%.
 - The printed miss isn't padded for the up to 0.004 in that the printed positions can add to it.
 - A form that needs finer than a thousandth is still offered, with those extra decimal places.
+- With `tape`, every figure is that of the strip on the marks, so it can differ from the plan without.
+  If no form on the marks keeps the rules, the job is refused, and never given finer positions.
 - Lengths are read to a millionth of an inch, and may be up to a million inches. A form has at most
   100 blocks, since the search's time grows steeply with them.
 - A usual job takes about a second at most, and one with 100 blocks about a minute at most.
