@@ -21,6 +21,10 @@ const marks_per_inch = 8.0
 // pieces' length, so on a much shorter overhang, a pull can't be told from a push.
 const shortest_overhang = 0.002
 
+// A block that's this many inches from a position is on it. That usually takes three slides.
+const placing_error = 1e-8
+const most_slides = 12
+
 // The guide is the wanted curve, overbent for springback, with an overhang at each end. There's a
 // block at the tip of each overhang, and the others are spread evenly from one end of the rib to
 // the other.
@@ -31,9 +35,11 @@ pub type Form {
   pub readonly springback: Springback,
   rib_length: F64,
   target: List<Point>,
-  marks: List<Point>,        // Along the curve, since a long rib's target can straddle a wave.
-  points: List<GivenPoint>,  // These may be between the marks, or off the curve.
-  furthest_off: F64,         // The furthest that any of the points is from the curve.
+  marks: List<Point>,  // Along the curve, since a long rib's target can straddle a wave.
+
+  // These may be between the marks, or off the curve. Copies of the form share them.
+  points: Frozen<List<GivenPoint>>,
+  furthest_off: F64,  // The furthest that any of the points is from the curve.
 }
 
 // The form has the job's blocks and wood, and measures a rib against the whole of the wanted curve.
@@ -44,7 +50,7 @@ pub spec fn Form.is_for(self, job: Job, wanted: Wanted, layers: Layers) -> Bool 
     and identical(@rib_length, wanted.length)
     and @target.size > 320
     and identical(@target, polyline.resample(wanted.line, wanted.length, @target.size - 1))
-    and identical(@points, wanted.points)
+    and identical(@points.value, wanted.points)
 }
 
 // Returns none if the blocks are too few to follow the curve at all.
@@ -76,7 +82,7 @@ pub fn lay_out(job: Job, wanted: Wanted, layers: Layers) -> Form? {
     rib_length: wanted.length,
     target: polyline.resample(wanted.line, wanted.length, spans * steps),
     marks: polyline.resample(wanted.line, wanted.length, mark_steps),
-    points: wanted.points,
+    points: Frozen.of(wanted.points),
     furthest_off: inches.to_float(wanted.furthest_point().off),
   }
 }
@@ -86,7 +92,7 @@ pub fn lay_out(job: Job, wanted: Wanted, layers: Layers) -> Form? {
 fn with_overhang(line: [Point], overhang: F64) -> List<Point> {
   last = line.size - 1
   curvature = polyline.curvature(line, last - 1)
-  tangent = -polyline.normal(line, last).perpendicular()
+  tangent = polyline.tangent(line, last)
   step = overhang / F64(pieces_per_overhang)
   var longer = copy line
   for piece in 0..pieces_per_overhang {
@@ -181,9 +187,9 @@ fn Form.distances_to_rib(self, trial: Trial, points: [Point]) -> List<F64> {
 
 // Those distances for the builder's points, and then for the marks.
 pub fn Form.point_misses(self, trial: Trial) -> List<F64> {
-  claim result.size >= @points.size
+  claim result.size >= @points.value.size
 
-  @distances_to_rib(trial, @points.map(point => point.position) + @marks)
+  @distances_to_rib(trial, @points.value.map(point => point.position) + @marks)
 }
 
 // The furthest that the rib is from the curve, or from any of the builder's points.
@@ -201,7 +207,7 @@ pub fn Form.is_within(self, trial: Trial, limit: F64) -> Bool {
   miss = trial.worst_miss()
   if not (miss <= limit) { return false }
   if miss + @furthest_off <= limit { return true }
-  in_doubt = @points.filter(point => miss + inches.to_float(point.off) > limit)
+  in_doubt = @points.value.filter(point => miss + inches.to_float(point.off) > limit)
   @distances_to_rib(trial, in_doubt.map(point => point.position)).all(distance => distance <= limit)
 }
 
@@ -221,6 +227,73 @@ pub fn Form.shifted(self, trial: Trial, shifts: [Point]) -> Trial? {
   })
 
   @bend(blocks, trial.shape)
+}
+
+// Each block is square across from its own point of the strip. That's so for an idle one too, so
+// its gap is exact, and the builder can mark the rib's end from it.
+pub fn Form.block_positions(self, trial: Trial) -> List<Point> {
+  line = trial.shape.line
+  List.filled_by(trial.blocks.size, at => {
+    ray = trial.blocks[at].ray
+    gap = trial.shape.contacts[at].gap()
+    line[ray] - polyline.normal(line, ray).scale(@thickness / 2.0 + gap)
+  })
+}
+
+// A form with a guide of its own, and the strip that's bent on it.
+pub data Setup { form: Form, trial: Trial }
+
+// Bends the strip again, with the same clamps, and its blocks at just these positions. Unlike
+// `shifted`, it moves them along the strip too. Returns none if the strip won't rest there.
+pub fn Form.with_blocks_at(self, trial: Trial, positions: [Point]) -> Setup? {
+  var setup = Setup { form: self, trial }
+  for _ in 0..=most_slides {
+    found = setup.form.block_positions(setup.trial)
+    errors = List.filled_by(found.size, at => (found[at] - positions[at]).length())
+    if errors.all(error => error <= placing_error) { return setup }
+    setup = try setup.form.slid_toward(setup.trial, positions)
+  }
+
+  none
+}
+
+// A block can only move on its ray. So the new guide is the trial's own strip, with its points slid
+// along it until each block's ray passes through its position. The strip then turns a little as it
+// settles, and leaves a much smaller error.
+fn Form.slid_toward(self, trial: Trial, positions: [Point]) -> Setup? {
+  line = trial.shape.line
+  slides = List.filled_by(positions.size, at => slide_to(line, @block_rays[at], positions[at]))
+  var points: List<Point> = [line[0] + polyline.tangent(line, 0).scale(slides[0])]
+  for at in 1..positions.size {
+    (from, to) = (@block_rays[at - 1], @block_rays[at])
+    for ray in from + 1..=to {
+      share = F64(ray - from) / F64(to - from)
+      slide = slides[at - 1] * (1.0 - share) + slides[at] * share
+      points.push(line[ray] + polyline.tangent(line, ray).scale(slide))
+
+      // Two blocks have met, or changed places.
+      if not ((points[ray] - points[ray - 1]).dot(line[ray] - line[ray - 1]) > 0.0) { return none }
+    }
+  }
+
+  form = Form { ..copy self, guide: Guide(points) }
+  blocks = List.filled_by(trial.blocks.size, at => {
+    block = trial.blocks[at]
+    across = (positions[at] - form.guide.points[block.ray]).dot(form.guide.rays[block.ray])
+    Block { ..block, offset: across + @thickness / 2.0 }
+  })
+
+  start = Shape { ..strip.on_guide(form.guide, blocks.size), contacts: copy trial.shape.contacts }
+  bent = try form.bend(blocks, start)
+  Setup { form, trial: bent }
+}
+
+// How far along the line from one of its points the position is square across from it. Inside a
+// bend, that's further than the position itself is.
+fn slide_to(line: [Point], at: Int, position: Point) -> F64 {
+  away = position - line[at]
+  curvature = polyline.curvature(line, at.clamp(1, line.size - 2))
+  away.dot(polyline.tangent(line, at)) / (1.0 - curvature * away.dot(polyline.normal(line, at)))
 }
 
 // Makes the trial again with each piece cut in two, on a form whose guide is the trial's own strip.

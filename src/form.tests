@@ -1,3 +1,6 @@
+import random
+import vectors { vec2 }
+import ./bench { Bench, Peg }
 import ./helpers { arc, form_for, is_within_percent, job_for, tested, wineglass }
 import ./job { Stock }
 
@@ -77,4 +80,35 @@ test "a hollow isn't taken to need the bend of its face" {
   pieces = tested([(3_625_000, 19_824_000), (17_625_000, 19_825_000)])
   form = form_for(Job { ..job, stock: Stock { ..job.stock, pieces } })
   expect form.easiest_radius(0.001) > 17_700_000
+}
+
+test "blocks that are moved any way hold the strip as the model says" (seed: u16) {
+  form = form_for(Job { ..job_for(arc(20.375, 120.0, 12)), blocks: 9 })
+  trial = (form.first_trial() else panic("not bent")).without_slack()
+  var rng = random.new(seed), positions = form.block_positions(trial)
+  for edit position in positions { position += vec2(rng.float(), rng.float()).scale(0.125) }
+
+  moved = form.with_blocks_at(trial, positions) else panic("not bent again")
+  pegs = List.filled_by(positions.size, at => Peg {
+    position: positions[at],
+    is_clamped: trial.blocks[at].is_clamped,
+    gap: 0.0,
+  })
+
+  rest = Bench { pegs, thickness: 0.75, stiffness: 1.0 }.rest()
+  largest = rest.forces.map(force => force.abs()).max() else panic("no forces")
+  for at, found in moved.form.block_positions(moved.trial) {
+    contact = moved.trial.shape.contacts[at]
+    expect (found - positions[at]).length() <= 1e-8
+    expect contact.force().is_near(rest.forces[at], 0.005 * largest)
+    expect contact.gap().is_near(rest.gaps[at], 0.001)
+  }
+}
+
+test "two blocks can't share a position, or change places" {
+  form = form_for(job_for([vec2(0.0, 0.0), vec2(1.0, 0.0), vec2(2.0, 0.0)]))
+  trial = form.first_trial() else panic("not bent")
+  var positions = form.block_positions(trial)
+  positions[5] = positions[4] - vec2(each(0.0, 0.1), 0.0)
+  expect form.with_blocks_at(trial, positions) is none
 }

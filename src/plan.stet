@@ -283,7 +283,7 @@ fn checked_plan(job: Job, curve: Wanted, layers: Layers, jig: Form, trial: Trial
   found = Figures { worst_miss: jig.overall_miss(trial), tightest: jig.tightest_bend(line) }
   check_figures(found, aim, layers)
 
-  positions = block_positions(jig, trial)
+  positions = jig.block_positions(trial)
   safe = caution.figures(jig, trial, positions) else fail Refusal.not_held
   check_figures(safe, aim, layers)
 
@@ -335,17 +335,6 @@ fn check_figures(figures: Figures, aim: Aim, layers: Layers) {
 
   if not (figures.worst_miss <= aim.tolerance) { fail Refusal.misses(figures.worst_miss) }
   if figures.tightest.radius < aim.least_radius { fail Refusal.too_tight(layers, figures.tightest) }
-}
-
-// Each block is square across from its own point of the strip. That's so for an idle one too, so
-// its gap is exact, and the builder can mark the rib's end from it.
-fn block_positions(jig: Form, trial: Trial) -> List<Point> {
-  line = trial.shape.line
-  List.filled_by(trial.blocks.size, at => {
-    ray = trial.blocks[at].ray
-    gap = trial.shape.contacts[at].gap()
-    line[ray] - polyline.normal(line, ray).scale(jig.thickness / 2.0 + gap)
-  })
 }
 
 fn stations(positions: [Point], contacts: [Contact], stiffness: F64) -> List<Station> {

@@ -42,13 +42,16 @@ pub fn normal(line: [Point], at: Int) -> Point {
   middle = at.clamp(1, line.size - 2)
   before = line[middle] - line[middle - 1]
   after = line[middle + 1] - line[middle]
-  tangent = unit(before.scale(after.length_squared()) + after.scale(before.length_squared()))
-  if at == middle { return tangent.perpendicular() }
+  ahead = unit(before.scale(after.length_squared()) + after.scale(before.length_squared()))
+  if at == middle { return ahead.perpendicular() }
 
   // A circle meets a chord at the same angle at both of its ends.
   chord = unit(if at < middle { before } else { after })
-  (chord.scale(2.0 * chord.dot(tangent)) - tangent).perpendicular()
+  (chord.scale(2.0 * chord.dot(ahead)) - ahead).perpendicular()
 }
+
+// The unit vector that's along the line at a point.
+pub fn tangent(line: [Point], at: Int) -> Point { -normal(line, at).perpendicular() }
 
 // The parallel line at a distance to the left.
 pub fn offset(line: [Point], distance: F64) -> List<Point> {

@@ -70,6 +70,6 @@ fn slopes_at(points: [Point]) -> List<Point>? {
 
 // Its size is the one with which a cubic best follows a circular arc.
 fn end_slope(points: [Point], end: Int, chord: Point) -> Point {
-  tangent = -polyline.normal(points, end).perpendicular()
+  tangent = polyline.tangent(points, end)
   tangent.scale(2.0 / (1.0 + tangent.dot(polyline.unit(chord))))
 }
