@@ -6,9 +6,11 @@
 // each clamp along. By luck, that can end better with few clamps than with many.
 import parallel
 import ./correction { correct }
-import ./form { Form, Trial }
+import ./form { Form, Setup, Trial }
 import ./inches { Distance }
+import ./marking
 import ./strip { Block, clamp_count }
+import ./tape { Tape }
 
 // Correcting the form is slow, so only the most promising few changes get it.
 const shortlist = 3
@@ -26,6 +28,12 @@ fn Aim.grade(self, form: Form, trial: Trial) -> Grade {
   if not form.is_within(trial, @tolerance) { return :misses }
   if form.tightest_bend(trial.shape.line).radius < @least_radius { return :too_tight }
   if form.meets_goal(trial, @goal()) and follows_form(form, trial) { :good } else { :passable }
+}
+
+fn Aim.is_good(self, form: Form, trial: Trial) -> Bool { @grade(form, trial) == :good }
+
+fn Aim.fewest_if_good(self, form: Form, trials: [Trial]) -> Int? {
+  trials.filter(trial => @is_good(form, trial)).map(trial => clamp_count(trial.blocks)).min()
 }
 
 // A strip that's bent in the open, far from most of its blocks, is only right if the wood is even.
@@ -62,11 +70,32 @@ pub fn options(form: Form, aim: Aim) -> List<Trial> {
   claim every trial in result { form.gave(trial) }
 
   rungs = ladder(form, aim)
-  by_rung = parallel.filled_by(rungs.size, at => options_from(form, rungs, at, aim))
+  by_rung = parallel.filled_by(rungs.size, at => {
+    is_wasteful =
+      rungs.get(at + 1) is some(next) and aim.is_good(form, rungs[at]) and aim.is_good(form, next)
+    if is_wasteful { [] } else { options_from(form, rungs, at, aim) }
+  })
+
   found = by_rung.flat_map(trials => trials)
-  good = found.filter(trial => aim.grade(form, trial) == :good)
-  fewest_if_good = good.map(trial => clamp_count(trial.blocks)).min()
+  fewest_if_good = aim.fewest_if_good(form, found)
   found.sorted_by(trial => aim.rank(form, trial, fewest_if_good))
+}
+
+// The same, with the blocks on the tape's marks. Any form may be spoiled by that, so it's only then
+// that one is known to have clamps that it doesn't need.
+pub fn options_on(tape: Tape, form: Form, aim: Aim) -> List<Setup> {
+  rungs = ladder(form, aim)
+  by_rung = parallel.filled_by(rungs.size, at => {
+    options_from(form, rungs, at, aim).filter_map(trial => marking.on_marks(tape, form, trial))
+  })
+
+  var found = by_rung.flat_map(setups => setups)
+  fewest_if_good = aim.fewest_if_good(form, found.map(setup => setup.trial))
+  found.retain(setup => {
+    not aim.is_good(form, setup.trial) or fewest_if_good == clamp_count(setup.trial.blocks)
+  })
+
+  found.sorted_by(setup => aim.rank(form, setup.trial, fewest_if_good))
 }
 
 fn ladder(form: Form, aim: Aim) -> List<Trial> {
@@ -89,10 +118,7 @@ fn options_from(form: Form, rungs: [Trial], at: Size, aim: Aim) -> List<Trial> {
   }
 
   rung = rungs[at]
-  if aim.grade(form, rung) == :good {
-    is_wasteful = rungs.get(at + 1) is some(next) and aim.grade(form, next) == :good
-    return if is_wasteful { [] } else { [rung] }
-  }
+  if aim.is_good(form, rung) { return [rung] }
 
   var found = List<Trial>()
   var owned = if at == 0 { rung.blocks.size } else { clamp_count(rungs[at - 1].blocks) - 1 }
@@ -114,16 +140,16 @@ fn rearranged(form: Form, start: Trial, owned: Int, aim: Aim) -> (Trial, Int) {
   claim if form.gave(start) { form.gave(result.0) }
 
   var trial = start, most_used = clamp_count(start.blocks)
-  while aim.grade(form, trial) != :good {
+  while not aim.is_good(form, trial) {
     moved = best_of(form, trial, removals(trial) + moves(trial), aim, owned) else break
     if not aim.prefers(form, moved, over: trial) { break }
     trial = moved
     most_used = max(most_used, clamp_count(trial.blocks))
   }
 
-  while aim.grade(form, trial) == :good {
+  while aim.is_good(form, trial) {
     fewer = with_fewer(form, trial, aim) else break
-    if aim.grade(form, fewer) != :good { break }
+    if not aim.is_good(form, fewer) { break }
     trial = fewer
   }
 
@@ -197,7 +223,7 @@ fn best_of(form: Form, trial: Trial, changes: [Change], aim: Aim, most_clamps: I
     })
 
     for corrected in finalists {
-      if aim.grade(form, corrected) == :good { return corrected }
+      if aim.is_good(form, corrected) { return corrected }
       if best is some(leader) and not aim.prefers(form, corrected, over: leader) { continue }
       best = corrected
     }

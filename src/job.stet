@@ -1,6 +1,7 @@
 // What the builder asks for, and the file that it's read from.
 import ./inches { Distance, Length }
 import ./pieces { Pieces, TestPiece }
+import ./tape { Tape }
 
 // A form needs a block under each overhang and three under the rib. The upper limit keeps the
 // search for the clamps' places to about a minute at most.
@@ -30,6 +31,7 @@ pub data Job {
   blocks: BlockCount = default_blocks,
   overhang: Length = default_overhang,
   tolerance: Length = default_tolerance,
+  tape: Tape? = none,
 }
 
 const default_blocks = 15
@@ -52,6 +54,7 @@ table Key         | word: Str {
   blocks          | "blocks"
   overhang        | "overhang"
   tolerance       | "tolerance"
+  tape            | "tape"
 }
 
 type Setting { key: Key, line: Int, value: Text }
@@ -74,6 +77,12 @@ fn Setting.count(self, low: Int, high: Int, wanted: Str) -> Int {
 }
 
 fn Setting.side(self) -> Side { Side.from_name(@value) else fail @mistake("left or right") }
+
+fn Setting.tape(self) -> Tape {
+  finest = parse_length(@value)
+  Tape.all.first_where(tape => finest == inches.per_inch / tape.marks_per_inch)
+    else fail @mistake("1/8, 1/16, 1/32 or 1/64")
+}
 
 type Sheet {
   settings: Map<Key, Setting> = Map(),
@@ -185,5 +194,6 @@ pub fn parse(text: Str) -> Job {
       else default_blocks,
     overhang: given.get(:overhang).map(length => length.length()) else default_overhang,
     tolerance: given.get(:tolerance).map(length => length.length()) else default_tolerance,
+    tape: given.get(:tape).map(finest => finest.tape()),
   }
 }

@@ -33,6 +33,7 @@ test "a job with only what's required" {
     blocks: 15,
     overhang: 6_000_000,
     tolerance: 125_000,
+    tape: none,
   }
 }
 
@@ -61,6 +62,7 @@ test "a mistake is reported with its line" {
     ("outside up", "outside must be left or right"),
     ("tolerance 0", "tolerance {inches_wanted}"),
     ("overhang -1", "overhang {inches_wanted}"),
+    ("tape", "tape takes one value"),
     ("point 1", "point takes an x and a y in inches, up to a million each"),
     ("point 1 y", "point takes an x and a y in inches, up to a million each"),
     ("point 20 -0.5", "this point repeats the one before"),
@@ -75,6 +77,24 @@ test "settings that make no sense" {
     == (7, "clamps must be a whole number")
   expect mistake_in(required.replace("point 0 0", ""))
     == (none, "the curve needs at least three points")
+}
+
+test "a tape's finest mark is read like any other length" {
+  (value, tape) = each(
+    ("1/8", Tape.eighths),
+    ("1/16", Tape.sixteenths),
+    ("0.0625", Tape.sixteenths),
+    ("2/64", Tape.thirty_seconds),
+    (".015625", Tape.sixty_fourths),
+  )
+
+  expect parse("{required}\ntape {value}").tape == tape
+}
+
+test "any other tape is a mistake, and so is a second one" {
+  value = each("1/10", "16", "1/4", "1/128", "3/16", "0.0626", "0", "-1/16", "fine")
+  expect mistake_in("{required}\ntape {value}") == (11, "tape must be 1/8, 1/16, 1/32 or 1/64")
+  expect mistake_in("{required}\ntape 1/16\ntape 1/16") == (12, "tape was already given on line 11")
 }
 
 const untested = required.replace("test-bent 12\ntest-relaxed 15\n", "")

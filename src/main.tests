@@ -319,3 +319,78 @@ test "pieces that ended alike too have the plan's miss as their spread" with sce
     )
   })
 }
+
+fn run_with_two_clamps(lines: [Str]) -> CommandResult {
+  stock = "width 1-1/4\nthickness 5/8\ntightest-radius 6\nthinnest-layer 1/8\ntest 12 14-1/2"
+  run_command("-", input: "{stock}\nclamps 2\n{lines.join("\n")}\n")
+}
+
+test "with a tape, the positions are its marks" with scenarios {
+  lines = ["blocks 7", "tape 1/16", "point 0 0", "point 10 0", "point 20-1/4 0"]
+  stdout = """
+    Layers:     none needed. Bend one solid strip, 1.25 in wide and 0.625 in thick.
+    Length:     32.3 in from the first block to the last, plus some to grip.
+    Tightest:   no bend at all. The limit is 6 in.
+    Springback: the rib keeps 83.1% of its bend, and ends within 0.001 in of the curve.
+
+    Block     x in  y in  Push lb  Clamp lb
+        1        0     0      0.0
+        2        6     0      0.0
+        3  11-1/16     0      0.0
+        4   16-1/8     0      0.0
+        5  21-3/16     0      0.0
+        6   26-1/4     0      0.0
+        7   32-1/4     0      0.0
+
+    Clamped:    no blocks. That takes 0 of the shop's 2 clamps.
+    Idle:       no blocks.
+    Rib:        mark the strip at block 2. The rib is the next 20.25 in of its outside face.
+
+    Each position is where a block's rounded face meets the strip's inside face.
+    The outside face is on the left, going from your first point to your last.
+    Forces are for an assumed modulus of 300,000 psi.
+
+    """
+  with_tool(() => {
+    expect run_with_two_clamps(lines) == CommandResult { exit_code: 0, stdout }
+  })
+}
+
+test "they may be as fine as sixty-fourths" with scenarios {
+  lines = [
+    "blocks 5", "overhang 3/4", "tape 0.015625", "point 0 0", "point 12 0", "point 24-1/32 0",
+  ]
+  with_tool(() => {
+    text = run_with_two_clamps(lines).stdout
+    expect text.contains(each("25.6 in from", "no bend at all", "within 0.001 in", "next 24.03 in"))
+    expect block_table(text) == """
+      Block      x in  y in  Push lb  Clamp lb
+          1         0     0      0.0
+          2       3/4     0      0.0
+          3  12-49/64     0      0.0
+          4  24-25/32     0      0.0
+          5  25-17/32     0      0.0
+      """
+  })
+}
+
+test "a bent rib gets a plan on a tape, unless it would break" with scenarios {
+  set_time_limit(120s)
+  with_tool(() => {
+    arched = ["blocks 6", "tolerance 1/2", "tape 1/32", "point 0 0", "point 18 2-1/2", "point 36 0"]
+    expect run_with_two_clamps(arched).exit_code == 0
+    result = run_dory(["tightest-radius 30", "thinnest-layer 5/8", "tape 1/16"])
+    expect result.exit_code == 1 and result.stdout == ""
+    expect result.stderr.contains("the strip would break.")
+  })
+}
+
+test "a tape that I can't have exits with 2" with scenarios {
+  with_tool(() => {
+    expect run_with_two_clamps(["tape 1/10", "point 0 0", "point 12 2", "point 24 0"])
+      == CommandResult {
+        exit_code: 2,
+        stderr: "ribform: line 7: tape must be 1/8, 1/16, 1/32 or 1/64\n",
+      }
+  })
+}

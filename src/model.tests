@@ -17,6 +17,7 @@ import ./plan { Plan, Station }
 import ./polyline
 import ./printout { Printout }
 import ./report
+import ./tape { Tape }
 import ./wanted
 
 fn outward_force(station: Station) -> F64 {
@@ -275,10 +276,13 @@ test "so does one with any overhang, from a millionth of an inch to a half" (
   check_plan(shop, made, truth)
 }
 
-// The margins are only for the model's own steps, and for its marks being spaced differently.
 fn check_limits_as_printed(job: Job, truth: [Spot]) {
   (shop, made) = with_enough_clamps(job) else return
-  sheet = printout.read(report.plan_text(shop, made))
+  check_limits(job, printout.read(report.plan_text(shop, made)), truth)
+}
+
+// The margins are only for the model's own steps, and for its marks being spaced differently.
+fn check_limits(job: Job, sheet: Printout, truth: [Spot]) {
   form = sheet.built()
   rest = form.rest()
   radius = 1.0 / rest.most_curvature - form.thickness / 2.0
@@ -414,4 +418,46 @@ test "the dory that was 0.41 in out from one piece is within its miss from all t
   })
 
   expect misses[0].is_near(0.41, 0.01) and misses[1] <= plan.make(three).worst_miss + 0.002
+}
+
+// The text gives a mark exactly, so it has none of the margins that rounded decimals get.
+fn check_on_tape(job: Job, made: Plan, truth: [Spot]) {
+  tape = job.tape else panic("the job has no tape")
+  sheet = printout.read(report.plan_text(job, made))
+  for at, row in sheet.rows {
+    in_marks = row.position.scale(F64(tape.marks_per_inch))
+    expect in_marks == in_marks.map(marks => marks.round())
+    expect (row.position - made.stations[at].position).length() < 1e-6
+  }
+
+  expect sheet.rows[0].position == vec2(0.0, 0.0) and sheet.rows.last()?.position.y == 0.0
+  check_plan(job, made, truth)
+  check_limits(job, sheet, truth)
+}
+
+test "a plan on a tape's marks does what it says" (seed: u16, tape: Tape) {
+  set_time_limit(120s)
+  order = usual_job(seed)
+  (job, made) = with_enough_clamps(Job { ..order.job, tape }) else panic("the job was refused")
+  check_on_tape(job, made, order.truth)
+}
+
+test "so does one on a tape for any rib, shop, pieces and settings" (seed: u16, tape: Tape) {
+  set_time_limit(120s)
+  order = if seed % 4 == 0 { job_with_pieces(seed) } else { varied_job(seed, most_blocks: 16) }
+  (job, made) = with_enough_clamps(Job { ..order.job, tape }) else return
+  check_on_tape(job, made, order.truth)
+}
+
+// Rounding the decimals by hand would often break the strip here, or miss the curve.
+test "a form on the marks keeps a limit or a tolerance that the exact one only just meets" (
+  seed: u16,
+  tape: Tape,
+) {
+  set_time_limit(120s)
+  Drawn { job, truth } = usual_job(seed)
+  exact = plan.make(job)
+  for marginal in [at_its_limit(job, exact), at_its_tolerance(job, exact)] {
+    check_limits_as_printed(Job { ..marginal, tape }, truth)
+  }
 }

@@ -6,7 +6,7 @@
 import ./caution { Figures }
 import ./clamping { Aim }
 import ./clearance
-import ./form { Bend, Form, Trial }
+import ./form { Bend, Form, Setup, Trial }
 import ./inches { Distance }
 import ./job { Job, Side }
 import ./polyline { Point }
@@ -29,7 +29,7 @@ pub data Station { position: Point, role: Role }
 pub data Plan {
   layers: Layers,
   stations: List<Station>,
-  places: Places,  // The decimal places that the positions have to be given to.
+  places: Places,  // The decimal places that the positions have to be given to, with no tape.
   tightest: Bend,
   worst_miss: F64,
   spread: F64?,  // Only advice. It's there if any two test pieces were bent alike.
@@ -257,8 +257,8 @@ fn attempt_with(job: Job, curve: Wanted, layers: Layers) -> Attempt {
     if is_hopeless(jig, aim) { return attempt }
   }
 
-  for trial in clamping.options(jig, aim) {
-    plan = checked_plan(job, curve, layers, jig, trial) catch refusal {
+  for Setup { form, trial } in setups(job, jig, aim) {
+    plan = checked_plan(job, curve, layers, form, trial) catch refusal {
       attempt.rejects.push(Reject { clamps: strip.clamp_count(trial.blocks), refusal })
       continue
     }
@@ -267,6 +267,11 @@ fn attempt_with(job: Job, curve: Wanted, layers: Layers) -> Attempt {
   }
 
   attempt
+}
+
+fn setups(job: Job, jig: Form, aim: Aim) -> List<Setup> {
+  if job.tape is some(tape) { return clamping.options_on(tape, jig, aim) }
+  clamping.options(jig, aim).map(trial => Setup { form: jig, trial })
 }
 
 fn checked_plan(job: Job, curve: Wanted, layers: Layers, jig: Form, trial: Trial) -> Plan {
@@ -284,6 +289,10 @@ fn checked_plan(job: Job, curve: Wanted, layers: Layers, jig: Form, trial: Trial
   check_figures(found, aim, layers)
 
   positions = jig.block_positions(trial)
+  if job.tape is some(tape) and not on_baseline(positions).all(position => tape.has(position)) {
+    fail Refusal.not_held
+  }
+
   safe = caution.figures(jig, trial, positions) else fail Refusal.not_held
   check_figures(safe, aim, layers)
 

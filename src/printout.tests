@@ -46,6 +46,14 @@ fn number_if_there(text: Str, before: Str, after: Str) -> F64? {
 
 fn whole(text: Str) -> Int { text.trim().to_int() else panic("not a whole number") }
 
+// A table's cell holds a decimal, a mark on a tape, or nothing.
+fn cell_value(text: Str) -> F64? {
+  if text.strip_prefix("-") is some(rest) { return -(try cell_value(rest)) }
+  if text.cut('-') is (inches, some(fraction)) { return number(inches) + try cell_value(fraction) }
+  if text.cut('/') is (above, some(below)) { return number(above) / number(below) }
+  text.to_float()
+}
+
 fn blocks_in(list: Str) -> List<Int> {
   list.replace(",", "").words().filter_map(word => word.to_int()).map(block => block - 1)
 }
@@ -60,7 +68,7 @@ fn rows_in(table: Str) -> List<Row> {
   List.filled_by(lines.size - 1, at => {
     line = lines[at + 1].pad_end(edges[4])
     expect whole(line[..edges[0]]) == at + 1
-    cells = List.filled_by(4, column => line[edges[column]..edges[column + 1]].trim().to_float())
+    cells = List.filled_by(4, column => cell_value(line[edges[column]..edges[column + 1]].trim()))
     [some(x), some(y), push, pull] = cells else panic("a block has no position")
     gap: F64? = if line.size > edges[4] { number(between(line, "idle,", "in clear")) } else { none }
     expect [push, pull, gap].count(cell => cell is not none) == 1

@@ -8,7 +8,7 @@ import ./springback
 import ./wood
 
 pub fn plan_text(job: Job, plan: Plan) -> Text {
-  [strip_section(job, plan), blocks_section(plan), summary_section(job, plan)].join("\n")
+  [strip_section(job, plan), blocks_section(job, plan), summary_section(job, plan)].join("\n")
 }
 
 fn strip_section(job: Job, plan: Plan) -> Text {
@@ -56,15 +56,21 @@ fn layers_text(job: Job, layers: wood.Layers) -> Text {
   "a solid strip would break. Glue {layers} layers on the form, each {section}."
 }
 
-fn blocks_section(plan: Plan) -> Text {
+fn blocks_section(job: Job, plan: Plan) -> Text {
   var rows: List<List<Text>> = [["Block", "x in", "y in", "Push lb", "Clamp lb"]]
   for at, station in plan.stations {
-    (x, y) = (fixed(station.position.x, plan.places), fixed(station.position.y, plan.places))
+    (x, y) =
+      (position_text(job, plan, station.position.x), position_text(job, plan, station.position.y))
     place: List<Text> = ["{at + 1}", x, y]
     rows.push(place + role_cells(station.role))
   }
 
   unicode.format_table(rows, [:right, :right, :right, :right, :right])
+}
+
+fn position_text(job: Job, plan: Plan, position: F64) -> Text {
+  tape = job.tape else return fixed(position, plan.places)
+  tape.show(tape.nearest(position))
 }
 
 fn role_cells(role: Role) -> List<Text> {

@@ -59,6 +59,23 @@ test "positions have as many places as the plan needs" {
   expect text.contains("\n    2  -1.5000  5.0004    140.0\n")
 }
 
+test "with a tape, the positions are fractions, and nothing else changes" {
+  plain = job_for(arc(20.0, 90.0, 2))
+  sections = plan_text(Job { ..plain, tape: :sixteenths }, sample())
+    .split_text("\n\n")
+    .map(text => copy text)
+  expect sections[1] == """
+    Block    x in  y in  Push lb  Clamp lb
+        1       0     0               12.4
+        2  -1-1/2     5    140.0
+        3      10     9                     idle, 0.001 in clear
+        4      20     0                0.1
+    """
+  for at in [0, 2, 3] {
+    expect sections[at] == plan_text(plain, sample()).split_text("\n\n")[at]
+  }
+}
+
 test "a plan says how many points its curve is drawn through, if any were left out" {
   expect plan_text(job_for(arc(20.0, 90.0, 7)), Plan { ..sample(), points_left_out: 1 }).contains(
     "your last.\nThe curve is drawn through 7 of your 8 points. The miss covers them all.\nForces are for"

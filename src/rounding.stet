@@ -33,6 +33,12 @@ pub fn on_baseline(points: [Point]) -> List<Point> {
   points.map(point => (point - points[0]).rotate(rotation))
 }
 
+// Undoes `on_baseline`, for any points that are measured from the baseline of `positions`.
+pub fn off_baseline(points: [Point], positions: [Point]) -> List<Point> {
+  back = polyline.direction(baseline_angle(positions))
+  points.map(point => positions[0] + point.rotate(back))
+}
+
 // On the rounded blocks, the miss and the tightest bend are close to what they are on the exact
 // ones.
 pub spec fn keeps_the_figures(

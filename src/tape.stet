@@ -1,4 +1,5 @@
 // The marks on the builder's tape measure.
+import ./polyline { Point }
 
 pub table Tape   | marks_per_inch: Int {
   eighths        | 8
@@ -13,6 +14,14 @@ pub fn Tape.nearest(self, inches: F64) -> Int {
 }
 
 pub fn Tape.inches_at(self, mark: Int) -> F64 { F64(mark) / F64(@marks_per_inch) }
+
+// The nearest point whose x and y are both marks.
+pub fn Tape.snapped(self, point: Point) -> Point {
+  point.map(inches => @inches_at(@nearest(inches)))
+}
+
+// Whether a point is on the marks, to the nearest millionth of an inch.
+pub fn Tape.has(self, point: Point) -> Bool { (@snapped(point) - point).length() < 5e-7 }
 
 // Writes a mark as a job file would, in lowest terms: 12, 3/8 or -1-1/4.
 pub fn Tape.show(self, mark: Int) -> Text {
