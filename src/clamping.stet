@@ -86,7 +86,7 @@ pub fn options(form: Form, aim: Aim) -> List<Trial> {
 pub fn options_on(tape: Tape, form: Form, aim: Aim) -> List<Setup> {
   rungs = ladder(form, aim)
   by_rung = parallel.filled_by(rungs.size, at => {
-    options_from(form, rungs, at, aim).filter_map(trial => marking.on_marks(tape, form, trial))
+    options_from(form, rungs, at, aim).filter_map(trial => on_marks(tape, form, trial, aim))
   })
 
   var found = by_rung.flat_map(setups => setups)
@@ -96,6 +96,21 @@ pub fn options_on(tape: Tape, form: Form, aim: Aim) -> List<Setup> {
   })
 
   found.sorted_by(setup => aim.rank(form, setup.trial, fewest_if_good))
+}
+
+// A mark is far enough from where a block was to change the forces, the bend, the rib and even
+// which blocks the strip touches. So the strip is bent again on the marks themselves. Returns none
+// if it rests on none that are tried.
+fn on_marks(tape: Tape, form: Form, trial: Trial, aim: Aim) -> Setup? {
+  var best: Setup? = none
+  for positions in marking.layouts(tape, form, trial) {
+    moved = form.with_blocks_at(trial, positions) else continue
+    if best is some(leader) and not aim.prefers(form, moved.trial, over: leader.trial) { continue }
+    best = moved
+    if aim.is_good(form, moved.trial) { break }
+  }
+
+  best.map(setup => Setup { ..setup, trial: setup.trial.without_slack() })
 }
 
 fn ladder(form: Form, aim: Aim) -> List<Trial> {

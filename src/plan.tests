@@ -250,3 +250,29 @@ test "a rib that's close enough to its curve, but not to its left-out points, is
   for off in [0.1249, -0.1249] { points.insert(1, beside.scale(1.0 + off / 20.0)) }
   expect make(Job { ..job, points: measured(points) }) fails Refused { reason: :misses(_), .. }
 }
+
+// With each block on its nearest mark, this rib is too far off, and this strip would break.
+test "other marks are tried if the nearest would cost the plan, or a layer" {
+  set_time_limit(120s)
+  round = Job { ..job_for(arc(20.375, 120.0, 24), clamps: 6), tape: :eighths }
+  expect make(Job { ..round, tolerance: 15_625 }).worst_miss < 0.01
+  expect make(with_limit(round, 15_200_000)).layers == 1
+}
+
+test "an overhang that's shorter than a mark doesn't put two blocks on one" {
+  straight = job_for([vec2(0.0, 0.0), vec2(10.0, 0.0), vec2(20.0, 0.0)])
+  plan = make(Job { ..straight, overhang: 1000, tape: :eighths })
+  for at in 1..plan.stations.size {
+    expect plan.stations[at].position.x - plan.stations[at - 1].position.x > 0.12
+  }
+}
+
+test "a job is refused if the tape is too coarse for its tolerance, or for its blocks" {
+  set_time_limit(120s)
+  round = Job { ..job_for(arc(20.375, 120.0, 24)), tolerance: 2000, tape: :eighths }
+  expect make(round) fails Refused { reason: :misses(_), clamps_that_would_do: none }
+
+  crowded = Job { ..job_for([vec2(0.0, 0.0), vec2(1.0, 0.0), vec2(2.0, 0.0)]), blocks: 40 }
+  expect make(Job { ..crowded, tape: :eighths }) fails Refused { reason: :not_held, .. }
+  expect make(Job { ..crowded, tape: :thirty_seconds }).stations.size == 40
+}
