@@ -5,7 +5,7 @@ import ./job { Job }
 import ./polyline { Point }
 import ./spline
 import ./springback { Springback }
-import ./strip { Block, Shape, clamp_count }
+import ./strip { Block, Contact, Shape, clamp_count }
 import ./wanted { GivenPoint, Wanted, fine_pieces }
 import ./wood { Layers }
 
@@ -24,6 +24,10 @@ const shortest_overhang = 0.002
 // A block that's this many inches from a position is on it. That usually takes three slides.
 const placing_error = 1e-8
 const most_slides = 12
+
+// A slide leaves at least this share of each piece. Blocks can't meet or change places, and forces
+// can't be worked out between two that all but meet.
+const least_share_left = 0.25
 
 // The guide is the wanted curve, overbent for springback, with an overhang at each end. There's a
 // block at the tip of each overhang, and the others are spread evenly from one end of the rib to
@@ -162,11 +166,11 @@ pub fn Form.first_trial(self) -> Trial? {
 }
 
 // Returns none if the strip won't rest on these blocks.
-pub fn Form.bend(self, take blocks: List<Block>, start: Shape) -> Trial? {
+pub fn Form.bend(self, take blocks: List<Block>, start: Shape, least_steps: Size = 0) -> Trial? {
   claim if result is some(trial) { identical(trial.blocks, old blocks) }
   claim if result is some(trial) and @has_rays_of(old blocks) { @gave(trial) }
 
-  shape = try strip.settle(@guide, blocks, start)
+  shape = try strip.settle(@guide, blocks, start, least_steps)
   Trial { blocks, misses: @misses(shape.line), shape }
 }
 
@@ -246,15 +250,25 @@ pub data Setup { form: Form, trial: Trial }
 // Bends the strip again, with the same clamps, and its blocks at just these positions. Unlike
 // `shifted`, it moves them along the strip too. Returns none if the strip won't rest there.
 pub fn Form.with_blocks_at(self, trial: Trial, positions: [Point]) -> Setup? {
-  var setup = Setup { form: self, trial }
-  for _ in 0..=most_slides {
-    found = setup.form.block_positions(setup.trial)
-    errors = List.filled_by(found.size, at => (found[at] - positions[at]).length())
-    if errors.all(error => error <= placing_error) { return setup }
+  if @has_blocks_at(trial, positions) { return Setup { form: copy self, trial: copy trial } }
+
+  var setup = try @slid_toward(trial, positions)
+  for _ in 1..most_slides {
+    if setup.form.has_blocks_at(setup.trial, positions) { return setup }
     setup = try setup.form.slid_toward(setup.trial, positions)
   }
 
   none
+}
+
+// If the strip has come to rest on a block that was idle, it takes another slide to say so.
+fn Form.has_blocks_at(self, trial: Trial, positions: [Point]) -> Bool {
+  for at, found in @block_positions(trial) {
+    if not ((found - positions[at]).length() <= placing_error) { return false }
+    if trial.shape.contacts[at] is :clear(gap) and gap <= placing_error { return false }
+  }
+
+  true
 }
 
 // A block can only move on its ray. So the new guide is the trial's own strip, with its points slid
@@ -271,8 +285,9 @@ fn Form.slid_toward(self, trial: Trial, positions: [Point]) -> Setup? {
       slide = slides[at - 1] * (1.0 - share) + slides[at] * share
       points.push(line[ray] + polyline.tangent(line, ray).scale(slide))
 
-      // Two blocks have met, or changed places.
-      if not ((points[ray] - points[ray - 1]).dot(line[ray] - line[ray - 1]) > 0.0) { return none }
+      piece = line[ray] - line[ray - 1]
+      share_left = (points[ray] - points[ray - 1]).dot(piece) / piece.length_squared()
+      if not (share_left >= least_share_left) { return none }
     }
   }
 
@@ -283,8 +298,16 @@ fn Form.slid_toward(self, trial: Trial, positions: [Point]) -> Setup? {
     Block { ..block, offset: across + @thickness / 2.0 }
   })
 
-  start = Shape { ..strip.on_guide(form.guide, blocks.size), contacts: copy trial.shape.contacts }
-  bent = try form.bend(blocks, start)
+  contacts = List.filled_by(blocks.size, at => {
+    if blocks[at].offset >= -placing_error {
+      Contact.touching(0.0)
+    } else {
+      trial.shape.contacts[at]
+    }
+  })
+
+  start = Shape { ..strip.on_guide(form.guide, blocks.size), contacts }
+  bent = try form.bend(blocks, start, least_steps: 1)
   Setup { form, trial: bent }
 }
 

@@ -105,10 +105,10 @@ test "blocks that are moved any way hold the strip as the model says" (seed: u16
   }
 }
 
-test "two blocks can't share a position, or change places" {
+test "two blocks can't all but meet, or change places" {
   form = form_for(job_for([vec2(0.0, 0.0), vec2(1.0, 0.0), vec2(2.0, 0.0)]))
   trial = form.first_trial() else panic("not bent")
   var positions = form.block_positions(trial)
-  positions[5] = positions[4] - vec2(each(0.0, 0.1), 0.0)
+  positions[5] = positions[4] - vec2(each(-0.01, 0.0, 0.1), 0.0)
   expect form.with_blocks_at(trial, positions) is none
 }

@@ -461,3 +461,14 @@ test "a form on the marks keeps a limit or a tolerance that the exact one only j
     check_limits_as_printed(Job { ..marginal, tape }, truth)
   }
 }
+
+test "a plan on a tape does what it says with any overhang, even one that's less than a mark" (
+  seed: u16,
+  doublings: Doublings,
+  tape: Tape,
+) {
+  set_time_limit(120s)
+  Drawn { job, truth } = usual_job(seed)
+  (shop, made) = with_enough_clamps(Job { ..job, overhang: 2.pow(doublings), tape }) else return
+  check_on_tape(shop, made, truth)
+}

@@ -276,3 +276,14 @@ test "a job is refused if the tape is too coarse for its tolerance, or for its b
   expect make(Job { ..crowded, tape: :eighths }) fails Refused { reason: :not_held, .. }
   expect make(Job { ..crowded, tape: :thirty_seconds }).stations.size == 40
 }
+
+// Without a tape, such a rib may be bent by a hair. On the marks, it's dead straight.
+test "a strip on a straight row of marks touches every block, with no force" {
+  set_time_limit(120s)
+  turn = polyline.direction(0.15 * F64(each(0..8)))
+  line = [vec2(0.0, 0.0), vec2(26.48, each(0.0, 0.001)), vec2(52.96, 0.0)].map(
+    point => point.rotate(turn)
+  )
+  plan = make(Job { ..job_for(line, clamps: 0), blocks: 7, tape: :eighths })
+  expect plan.stations.all(station => station.role == :pushes(0.0))
+}

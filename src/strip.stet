@@ -62,7 +62,10 @@ pub fn on_guide(guide: Guide, block_count: Size) -> Shape {
 
 // Returns the resting shape that the strip reaches from `start`, or none if it finds no stable one,
 // as when the strip slides out through its clamps in a growing loop.
-pub fn settle(guide: Guide, blocks: [Block], start: Shape) -> Shape? {
+//
+// If the blocks have hardly moved, the strip can pass for settled with a slight kink at each, which
+// is enough to spoil a small force. One step takes those out.
+pub fn settle(guide: Guide, blocks: [Block], start: Shape, least_steps: Size = 0) -> Shape? {
   require blocks.size == start.contacts.size
 
   claim if result is some(shape) { only_clamps_pull(blocks, shape.contacts) }
@@ -78,10 +81,10 @@ pub fn settle(guide: Guide, blocks: [Block], start: Shape) -> Shape? {
   })
 
   var offsets = carried_to_blocks(start.offsets, blocks, touches)
-  for _ in 0..60 + 10 * blocks.size {
+  for steps in 0..60 + 10 * blocks.size {
     (forces, stiffness) = guide.derivatives(offsets)
     step = try newton_step(forces, stiffness, blocks, touches)
-    if step.largest > settled_step * guide.length {
+    if steps < least_steps or step.largest > settled_step * guide.length {
       if advance(guide, blocks, step, edit offsets) is some(met) { touches[met] = true }
       if offsets.any(offset => offset.abs() > guide.length) { return none }
       continue
