@@ -84,6 +84,8 @@ pub fn options(form: Form, aim: Aim) -> List<Trial> {
 // The same, with the blocks on the tape's marks. Any form may be spoiled by that, so it's only then
 // that one is known to have clamps that it doesn't need.
 pub fn options_on(tape: Tape, form: Form, aim: Aim) -> List<Setup> {
+  claim every setup in result { setup.is_from(form) }
+
   rungs = ladder(form, aim)
   by_rung = parallel.filled_by(rungs.size, at => {
     options_from(form, rungs, at, aim).filter_map(trial => on_marks(tape, form, trial, aim))
@@ -102,6 +104,8 @@ pub fn options_on(tape: Tape, form: Form, aim: Aim) -> List<Setup> {
 // which blocks the strip touches. So the strip is bent again on the marks themselves. Returns none
 // if it rests on none that are tried.
 fn on_marks(tape: Tape, form: Form, trial: Trial, aim: Aim) -> Setup? {
+  claim if result is some(setup) and form.gave(trial) { setup.is_from(form) }
+
   var best: Setup? = none
   for positions in marking.layouts(tape, form, trial) {
     moved = form.with_blocks_at(trial, positions) else continue

@@ -247,13 +247,22 @@ pub fn Form.block_positions(self, trial: Trial) -> List<Point> {
 // A form with a guide of its own, and the strip that's bent on it.
 pub data Setup { form: Form, trial: Trial }
 
+// The form differs from the original only in its guide, and the trial is its own.
+pub spec fn Setup.is_from(self, original: Form) -> Bool {
+  identical(@form, Form { ..original, guide: @form.guide }) and @form.gave(@trial)
+}
+
 // Bends the strip again, with the same clamps, and its blocks at just these positions. Unlike
 // `shifted`, it moves them along the strip too. Returns none if the strip won't rest there.
 pub fn Form.with_blocks_at(self, trial: Trial, positions: [Point]) -> Setup? {
+  claim if result is some(moved) and @gave(trial) { moved.is_from(self) }
+
   if @has_blocks_at(trial, positions) { return Setup { form: copy self, trial: copy trial } }
 
   var setup = try @slid_toward(trial, positions)
   for _ in 1..most_slides {
+    invariant if @gave(trial) { setup.is_from(self) }
+
     if setup.form.has_blocks_at(setup.trial, positions) { return setup }
     setup = try setup.form.slid_toward(setup.trial, positions)
   }
@@ -275,6 +284,8 @@ fn Form.has_blocks_at(self, trial: Trial, positions: [Point]) -> Bool {
 // along it until each block's ray passes through its position. The strip then turns a little as it
 // settles, and leaves a much smaller error.
 fn Form.slid_toward(self, trial: Trial, positions: [Point]) -> Setup? {
+  claim if result is some(slid) and @gave(trial) { slid.is_from(self) }
+
   line = trial.shape.line
   slides = List.filled_by(positions.size, at => slide_to(line, @block_rays[at], positions[at]))
   var points: List<Point> = [line[0] + polyline.tangent(line, 0).scale(slides[0])]

@@ -270,6 +270,8 @@ fn attempt_with(job: Job, curve: Wanted, layers: Layers) -> Attempt {
 }
 
 fn setups(job: Job, jig: Form, aim: Aim) -> List<Setup> {
+  claim every setup in result { setup.is_from(jig) }
+
   if job.tape is some(tape) { return clamping.options_on(tape, jig, aim) }
   clamping.options(jig, aim).map(trial => Setup { form: jig, trial })
 }

@@ -37,6 +37,7 @@ pub spec fn makes_the_rib(job: Job, curve: Wanted, plan: Plan) -> Bool {
     and basis.jig.gave(basis.trial)
     and lists_each_block(job, plan, basis)
     and places_each_block(plan, basis)
+    and stands_on_marks(job, plan)
     and nothing_collides(plan, basis)
     and wood_survives(job, plan, basis)
     and springs_back(job, curve, plan, basis)
@@ -75,6 +76,14 @@ pub spec fn places_each_block(plan: Plan, basis: Basis) -> Bool {
           line[block.ray] - polyline.normal(line, block.ray).scale(distance),
         )
     }
+}
+
+// With a tape, those very positions are its marks, to the nearest millionth of an inch. So the
+// other rules are kept by the form that's laid out, and not only by one that's close to it.
+pub spec fn stands_on_marks(job: Job, plan: Plan) -> Bool {
+  if job.tape is some(tape) {
+    every station in plan.stations { tape.has(station.position) }
+  }
 }
 
 // That covers any of the rib that runs on past the last block.

@@ -2,6 +2,7 @@ import vectors { vec2 }
 import ./helpers { arc, job_for, tested }
 import ./job { Stock }
 import ./pieces { TestPiece }
+import ./tape { Tape }
 
 fn sample() -> Plan {
   Plan {
@@ -189,6 +190,7 @@ test "any job gets a plan or a refusal, with real numbers in it" (
   corners: [(i8, i8); 4],
   sizes: [Extreme; 7],
   clamps: Few,
+  tape: Tape,
 ) {
   set_time_limit(120s)
   scale = sizes[0].length.ceil_div(200)
@@ -209,8 +211,10 @@ test "any job gets a plan or a refusal, with real numbers in it" (
     tolerance: sizes[6].length,
   }
 
-  text = plan_text(job, plan.make(job)) catch e { refusal_text(job, e.reason) }
-  expect not text.contains("NaN") and not text.lower_ascii().contains("inf")
+  for order in [job, Job { ..job, tape }] {
+    text = plan_text(order, plan.make(order)) catch e { refusal_text(order, e.reason) }
+    expect not text.contains("NaN") and not text.lower_ascii().contains("inf")
+  }
 }
 
 type Extremes = List<(Extreme, Extreme)> where 2 <= it.size <= 4

@@ -1,3 +1,4 @@
+import vectors { vec2 }
 import ./inches
 
 test "a position is written as its nearest mark, in lowest terms" {
@@ -26,4 +27,9 @@ test "a mark reads back as the same length, and any fraction is odd and proper" 
   (before, some(below)) = text.cut('/') else return
   above = before.split('-').last()?.to_int() else panic("no numerator")
   expect above % 2 == 1 and below.to_int() is some(denominator) and above < denominator
+}
+
+test "a point is on the marks only if both its x and its y are, to the nearest millionth" {
+  expect Tape.eighths.has(vec2(-1.375, 2.0000004))
+  expect not Tape.eighths.has(each(vec2(1.0625, 2.0), vec2(1.0, 2.0625), vec2(1.000001, 2.0)))
 }
