@@ -78,7 +78,11 @@ None.
 - The printed miss isn't padded for the up to 0.004 in that the printed positions can add to it.
 - A form that needs finer than a thousandth is still offered, with those extra decimal places.
 - With `tape`, every figure is that of the strip on the marks, so it can differ from the plan without.
-  If no form on the marks keeps the rules, the job is refused, and never given finer positions.
+  A coarse tape can cost a clamp or a layer. If no form is found on the marks that keeps the rules, the
+  job is refused in the usual words, and never given finer positions.
+- Each block gets its nearest mark if that form meets the search's aim. If not, a few other layouts are
+  tried, with each block less than four marks from where it was, so the spacing and the overhangs can
+  be a little uneven. No two blocks share a mark.
 - Lengths are read to a millionth of an inch, and may be up to a million inches. A form has at most
   100 blocks, since the search's time grows steeply with them.
 - A usual job takes about a second at most, and one with 100 blocks about a minute at most.

@@ -31,6 +31,7 @@ import ./report
 //   tolerance D            how far the rib may be from the curve (1/8)
 //   modulus PSI            the steamed wood's stiffness, for the forces (300000)
 //   outside left|right     the outside face's side of the curve (where it bulges)
+//   tape M                 put the blocks on a tape's marks, of 1/8, 1/16, 1/32 or 1/64
 data Options { job: cli.FileOrDash }
 
 Options is cli.Cli { job as "JOB" }

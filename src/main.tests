@@ -55,7 +55,7 @@ test "a job that can't be read exits with 2" with scenarios {
 test "the help describes the job file" with scenarios {
   with_tool(() => {
     help = run_command("--help").stdout
-    expect help.contains(each("tightest-radius R", "test BENT RELAXED", "evenly stiff"))
+    expect help.contains(each("tightest-radius R", "test BENT RELAXED", "evenly stiff", "tape M"))
   })
 }
 
