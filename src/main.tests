@@ -394,3 +394,12 @@ test "a tape that I can't have exits with 2" with scenarios {
       }
   })
 }
+
+test "the dory gets its nearest sixteenths, and no more clamps than it needs" with scenarios {
+  set_time_limit(120s)
+  with_tool(() => {
+    text = run_dory(["clamps 12", "tape 1/16"]).stdout
+    expect text.contains("\n    5  13-15/16    14-1/4 ")
+      and text.contains("takes 4 of the shop's 12")
+  })
+}
