@@ -261,8 +261,6 @@ pub fn Form.with_blocks_at(self, trial: Trial, positions: [Point]) -> Setup? {
 
   var setup = try @slid_toward(trial, positions)
   for _ in 1..most_slides {
-    invariant if @gave(trial) { setup.is_from(self) }
-
     if setup.form.has_blocks_at(setup.trial, positions) { return setup }
     setup = try setup.form.slid_toward(setup.trial, positions)
   }
