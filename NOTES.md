@@ -2,7 +2,10 @@
 
 ## Open questions
 
-None.
+- Should a left-out point ever cost a layer? Today it can, rarely. If the strip is all but at its
+  limit, the search may bend it harder to bring the rib nearer that point, and then need two layers,
+  though a solid strip was within the tolerance. Mending that would change some answers without `tape`,
+  which have to stay as they are for now.
 
 ## Rules that must always hold
 

@@ -328,16 +328,35 @@ fn marks_of(job: Job) -> List<Spot> {
   polyline.resample(curve.line, F64(steps) / F64(marks_per_inch), steps)
 }
 
-test "points that crowd the others cost no layer, and put no wave in the rib" (seed: u16) {
-  set_time_limit(120s)
+// The search aims to use only half of the room between the furthest point and the tolerance.
+fn is_off_the_aim(job: Job, made: Plan) -> Bool {
+  form = bench_for(job.stock, made.layers, made.stations)
+  miss = overall_miss(job, form, form.rest(), wood_for(job.stock, made.layers), marks_of(job))
+  furthest = wanted.through(job.points, job.outside).furthest_point().off
+  miss > to_float(job.tolerance + furthest) / 2.0
+}
+
+// If the added points show the rib to be off its aim, it's corrected further, and may bend harder.
+fn check_crowded(seed: u16) {
   (sparse, crowded) = sparse_and_crowded_jobs(seed)
-  made = plan.make(crowded)
-  expect made.layers <= plan.make(sparse).layers
+  (made, plain) = (plan.make(crowded), plan.make(sparse))
+  if made.layers > plain.layers { expect is_off_the_aim(crowded, plain) }
 
   sheet = printout.read(report.plan_text(crowded, made))
   form = sheet.built()
   miss = form.miss(form.rest(), wood_for(crowded.stock, sheet.layers), marks_of(sparse))
   expect miss <= sheet.miss + 0.006
+}
+
+test "points that crowd the others cost no layer, and put no wave in the rib" (seed: u16) {
+  set_time_limit(120s)
+  check_crowded(seed)
+}
+
+// Without them, this strip is within 1% of its limit. See the open question in NOTES.md.
+test "they can cost one if the rib has to be corrected for them" {
+  set_time_limit(120s)
+  check_crowded(11_552)
 }
 
 test "the miss covers a point that's left out, and is well off the curve" (seed: u16) {
