@@ -472,13 +472,13 @@ test "so does one on a tape for any rib, shop, pieces and settings" (seed: u16, 
 test "a form on the marks keeps a limit or a tolerance that the exact one only just meets" (
   seed: u16,
   tape: Tape,
+  is_limit: Bool,
 ) {
   set_time_limit(120s)
   Drawn { job, truth } = usual_job(seed)
-  exact = plan.make(job)
-  for marginal in [at_its_limit(job, exact), at_its_tolerance(job, exact)] {
-    check_limits_as_printed(Job { ..marginal, tape }, truth)
-  }
+  (shop, exact) = with_enough_clamps(Job { ..job, blocks: 9 }) else return
+  marginal = if is_limit { at_its_limit(shop, exact) } else { at_its_tolerance(shop, exact) }
+  check_limits_as_printed(Job { ..marginal, tape }, truth)
 }
 
 test "a plan on a tape does what it says with any overhang, even one that's less than a mark" (
